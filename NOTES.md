@@ -1,0 +1,16 @@
+# Notes
+
+## Open questions
+- If a row has no healthy nozzle but is blank in the pattern, may the job go ahead? SPEC.md says
+  "some row", so it's refused.
+- Can the head hang over the roll's ends? It's taken that it can. So the first and last rows are
+  woven like any others, and have as many nozzles to fall back on.
+
+## Rules that must always hold
+1. Every dot of the pattern lands exactly once, in its proper place, even at the roll's two ends.
+2. No ink lands anywhere else, on the paper or off it.
+3. A dead nozzle is never fired.
+4. If some row of the roll has no healthy nozzle, the job is refused before anything is printed.
+   Dead nozzles stop a job for no other reason.
+5. The report tells me what really landed, and never calls a spoiled roll good.
+6. A longer roll takes no more memory, and a few hundred million dot positions take seconds at most.

@@ -1,0 +1,92 @@
+// The printhead's geometry, which the driver and the printer both go by.
+//
+// Rows run across the paper, and are counted from the start of the roll. The carriage sweeps the
+// head along the rows, and `x` counts dots from the paper's left edge. The head's nozzles take
+// turns among four staggered columns:
+//
+//     x from column 0:   0    11          46   57
+//     row 0              0     .           .    .
+//     row 5              .     1           .    .
+//     row 10             .     .           2    .
+//     row 15             .     .           .    3
+//     row 20             4     .           .    .      and so on, to nozzle 251 at row 1255
+import arrays
+import masks
+
+pub const column_count = 4
+pub const nozzles_per_column = 63
+pub const nozzle_count = column_count * nozzles_per_column
+
+// The rows from one nozzle to the next, and from the first to the last.
+pub const pitch = 5
+pub const span = (nozzle_count - 1) * pitch
+
+// The dots from the first column to the last.
+pub const stagger = 57
+
+// The carriage's rail has room for this many dots, which is 5.5 m at 300 to the inch.
+pub const max_width = 65_536
+
+pub type Nozzle = Int where 0 <= it < nozzle_count
+pub type Column = Int where 0 <= it < column_count
+pub type Direction = rightward | leftward
+
+pub type Width = Int where 1 <= it <= max_width, "must be from 1 to 65536"
+pub type Length = Size where it >= 1, "must be at least 1"
+pub data Roll { width: Width, length: Length }
+
+// How many dots a column is to the right of column 0.
+pub table column_offset(column: Column) -> Size {
+  0    => 0
+  1    => 11
+  2    => 46
+  else => stagger
+}
+
+// The nozzle that has this bit of its column's word.
+pub fn nozzle_at(column: Column, bit: Int) -> Nozzle {
+  require 0 <= bit < nozzles_per_column
+
+  bit * column_count + column
+}
+
+// The carriage moves one dot in each tick. It starts with the leading column over the paper's edge,
+// and stops with the trailing column over the other edge.
+pub fn ticks_per_sweep(width: Width) -> Size { width + stagger }
+
+// Where a column is at a tick of a sweep. That's off the paper for some ticks at either end.
+pub fn x_at(width: Width, direction: Direction, column: Column, tick: Size) -> Int {
+  carriage = match direction {
+    :rightward => tick - stagger
+    :leftward => width - 1 - tick
+  }
+
+  carriage + column_offset(column)
+}
+
+// A set of nozzles, as the head takes it at each tick: a word for each column, in which bit 0 is
+// the column's first nozzle. No nozzle has bit 63.
+pub data NozzleSet { words: [u64; column_count] = [0; column_count] }
+
+pub fn NozzleSet.where_true(is_in: fn(Nozzle) -> Bool) -> NozzleSet {
+  claim every nozzle: Nozzle { result.has(nozzle) == is_in(nozzle) }
+
+  NozzleSet {
+    words: arrays.filled_by(column => {
+      masks.bitmask_x64(bit => bit < nozzles_per_column and is_in(nozzle_at(column, bit)))
+    }),
+  }
+}
+
+pub fn NozzleSet.has(self, nozzle: Nozzle) -> Bool {
+  (@words[nozzle % column_count] >> (nozzle / column_count)) & 1 == 1
+}
+
+pub fn NozzleSet.list(self) -> List<Nozzle> {
+  var nozzles = List<Nozzle>()
+  for nozzle in 0..nozzle_count {
+    if @has(nozzle) { nozzles.push(nozzle) }
+  }
+
+  nozzles
+}

@@ -1,0 +1,21 @@
+test "every row is crossed by its team, with one nozzle from each column" {
+  length = each(1, 62, 63, 64, 1255, 1256, 1400)
+  var crossers = List.filled(length, List<Nozzle>())
+  for pass in 0..pass_count(length) {
+    for nozzle in 0..head.nozzle_count {
+      row = row_under(pass, nozzle)
+      if 0 <= row < length { crossers[row].push(nozzle) }
+    }
+  }
+
+  for row, nozzles in crossers {
+    first = team_for_row(row)
+    expect nozzles == [first + 189, first + 126, first + 63, first]
+    expect nozzles.map(nozzle => nozzle % 4).sorted() == [0, 1, 2, 3]
+  }
+}
+
+test "the column that leads going right trails going left" {
+  expect [0, 1, 2, 3].map(column => firing_tick(100, :rightward, column, 0)) == [57, 46, 11, 0]
+  expect [0, 1, 2, 3].map(column => firing_tick(100, :leftward, column, 99)) == [0, 11, 46, 57]
+}

@@ -1,0 +1,133 @@
+// Which nozzle prints each dot of a roll.
+//
+// The four nozzles of a team take turns along their row. A dead nozzle's turns are dealt out evenly
+// to its healthy teammates, who also keep their own.
+import arrays
+import ./head { Nozzle, NozzleSet, Roll }
+import ./weave { Team }
+
+// The turns repeat after this many dots.
+pub const period = 64
+
+pub type Plan {
+  pub readonly roll: Roll,
+  pub readonly dead: NozzleSet,
+  // The nozzles whose turn it is at each x, modulo the period.
+  pub readonly turns: [NozzleSet; period],
+}
+  claim every row in 0..min(@roll.length, weave.advance) {
+    has_healthy_nozzle(@dead, weave.team_for_row(row))
+  }
+  claim every x in 0..period {
+    every nozzle: Nozzle {
+      @turns[x].has(nozzle) == (owner(@dead, weave.team_of(nozzle), x) == nozzle)
+    }
+  }
+
+// The first row that no healthy nozzle crosses.
+pub data UnprintableRow { row: Size }
+
+UnprintableRow is Shown {
+  fn text(self) -> Text {
+    team = weave.team_for_row(@row)
+    nozzles = List.filled_by(weave.team_size, seat => "{weave.member(team, seat)}")
+    "row {@row} has no healthy nozzle, since {nozzles.join(", ")} are all dead"
+  }
+}
+
+pub fn Plan.new(roll: Roll, dead: NozzleSet) -> Plan fails UnprintableRow {
+  claim if succeeds { result.roll == roll and result.dead == dead }
+
+  // A job is only refused for a row of the roll that no healthy nozzle would cross in any pass.
+  claim if fails UnprintableRow { row } {
+    row < roll.length and every pass: Size, nozzle: Nozzle {
+      if weave.row_under(pass, nozzle) == row { dead.has(nozzle) }
+    }
+  }
+
+  // After one advance, the teams come round again in the same order.
+  for row in 0..min(roll.length, weave.advance) {
+    if not has_healthy_nozzle(dead, weave.team_for_row(row)) { fail UnprintableRow { row } }
+  }
+
+  turns: [NozzleSet; period] = arrays.filled_by(x => {
+    NozzleSet.where_true(nozzle => owner(dead, weave.team_of(nozzle), x) == nozzle)
+  })
+
+  Plan { roll, dead, turns }
+}
+
+fn has_healthy_nozzle(dead: NozzleSet, team: Team) -> Bool {
+  any seat in 0..weave.team_size { not dead.has(weave.member(team, seat)) }
+}
+
+fn healthy_members(dead: NozzleSet, team: Team) -> List<Nozzle> {
+  var healthy = List<Nozzle>()
+  for seat in 0..weave.team_size {
+    nozzle = weave.member(team, seat)
+    if not dead.has(nozzle) { healthy.push(nozzle) }
+  }
+
+  healthy
+}
+
+// The nozzle that prints the dot at x in a team's rows, or none if the whole team is dead.
+fn owner(dead: NozzleSet, team: Team, x: Size) -> Nozzle? {
+  claim if result is some(nozzle) { weave.team_of(nozzle) == team and not dead.has(nozzle) }
+  claim (result is not none) == has_healthy_nozzle(dead, team)
+
+  usual = weave.member(team, x % weave.team_size)
+  if not dead.has(usual) { return usual }
+  healthy = healthy_members(dead, team)
+  if healthy.is_empty() { return none }
+  healthy[x / weave.team_size % healthy.size]
+}
+
+// Whether the plan has this nozzle print the dot at (x, row) in this pass.
+pub spec fn Plan.assigns(self, pass: Size, nozzle: Nozzle, x: Size, row: Size) -> Bool {
+  weave.row_under(pass, nozzle) == row and @turns[x % period].has(nozzle)
+}
+
+proof fn Plan.early_row_is_printable(self, row: Size) {
+  require row < min(@roll.length, weave.advance)
+
+  claim has_healthy_nozzle(@dead, weave.team_for_row(row))
+}
+
+// No dot is left out: every position on the roll is given to a healthy nozzle, in a pass of the
+// job.
+pub proof fn every_dot_is_assigned(plan: Plan, x: Size, row: Size) {
+  require row < plan.roll.length
+
+  claim any pass in 0..weave.pass_count(plan.roll.length) {
+    any nozzle: Nozzle {
+      plan.assigns(pass, nozzle, x, row) and not plan.dead.has(nozzle)
+    }
+  }
+
+  plan.early_row_is_printable(row % weave.advance)
+  prove weave.team_for_row(row) == weave.team_for_row(row % weave.advance)
+
+  if owner(plan.dead, weave.team_for_row(row), x % period) is some(nozzle) {
+    weave.team_crosses_its_row(plan.roll.length, row, nozzle)
+    prove plan.assigns(weave.crossing_pass(row, nozzle), nozzle, x, row)
+  }
+}
+
+// No dot is printed twice, by two nozzles or in two passes.
+pub proof fn no_dot_is_assigned_twice(
+  plan: Plan,
+  x: Size,
+  row: Size,
+  pass: Size,
+  nozzle: Nozzle,
+  other_pass: Size,
+  other_nozzle: Nozzle,
+) {
+  require plan.assigns(pass, nozzle, x, row), plan.assigns(other_pass, other_nozzle, x, row)
+
+  claim pass == other_pass and nozzle == other_nozzle
+
+  weave.only_its_team_crosses_a_row(row, pass, nozzle)
+  weave.only_its_team_crosses_a_row(row, other_pass, other_nozzle)
+}

@@ -1,0 +1,48 @@
+import ./head { Roll }
+import ./model { Drop, Noise, PlainPrinter }
+
+fn drops_for(design: Pattern, roll: Roll, dead: NozzleSet) -> List<Drop> {
+  var driver = Driver(Plan(roll, dead), design), printer = PlainPrinter { width: roll.width }
+  with Printer = edit printer {
+    while not driver.is_done() { driver.print_pass() }
+  }
+
+  printer.drops
+}
+
+// The drops are the design's dots, each once, and none came from a dead nozzle.
+fn is_exact(noise: Noise, roll: Roll, dead: NozzleSet) -> Bool {
+  drops = drops_for(noise.pattern(), roll, dead)
+  drops.map(drop => (drop.row, drop.x)).sorted() == noise.dots(roll)
+    and drops.all(drop => drop.nozzle < 252 and not dead.has(drop.nozzle))
+}
+
+test "one row, worked by hand" {
+  solid = Pattern.draw(1, 1, (_, _) => true)
+  fired = drops_for(solid, Roll { width: 5, length: 1 }, model.set_of([125]))
+
+  // Row 0's team is 62, 125, 188 and 251. The last reaches it first, and 62 covers for 125.
+  expect fired.map(drop => (drop.nozzle, drop.x)) == [(251, 3), (188, 2), (62, 4), (62, 1), (62, 0)]
+}
+
+test "widths at the edges of a word and of the stagger" {
+  roll = Roll { width: each(1, 57, 58, 63, 64, 65, 129), length: 70 }
+  noise = Noise { width: each(1, 7, 64, 65, 130), height: 9, seed: 1 }
+  expect is_exact(noise, roll, model.set_of([0, 63, 100, 251]))
+}
+
+test "lengths at the edges of an advance and of the head" {
+  roll = Roll { width: 9, length: each(1, 5, 6, 62, 63, 64, 1255, 1256, 1257, 2600) }
+  expect is_exact(Noise { width: 5, height: 101, seed: 2 }, roll, model.set_of([1, 64, 127, 250]))
+}
+
+type Few = Int where 1 <= it <= 150
+
+// About half the nozzles are dead, but `spared` keeps one alive in each team.
+test "any design, roll and dead nozzles" (noise: Noise, width: Few, length: Few, spared: u8) {
+  dead = NozzleSet.where_true(nozzle => {
+    nozzle / 63 != (nozzle % 63 + spared) % 4 and noise.has_dot(nozzle, spared)
+  })
+
+  expect is_exact(noise, Roll { width, length }, dead)
+}

@@ -1,0 +1,61 @@
+// A slow and obvious printer, with helpers for the tests that use it. It follows one drop at a
+// time, and has the head's measurements written out again, so that it shares no arithmetic with the
+// code.
+import ./device { Printer }
+import ./head { Direction, NozzleSet, Roll }
+import ./pattern { Pattern }
+
+pub data Drop { nozzle: Int, x: Int, row: Int }
+
+pub data PlainPrinter { width: Int, fed: Int = 0, is_on_left: Bool = true, drops: List<Drop> = [] }
+
+pub PlainPrinter is Printer {
+  fn sweep(edit self, direction: Direction, firings: [NozzleSet]) {
+    if (direction is :rightward) != @is_on_left { panic("the carriage is already on that side") }
+    if firings.size != @width + 57 { panic("a sweep needs a firing for each tick") }
+    var carriage = if @is_on_left { -57 } else { @width - 1 }
+    for firing in firings {
+      for column, offset in [0, 11, 46, 57] {
+        var left = firing.words[column]
+        while left != 0 {
+          nozzle = 4 * left.trailing_zeros() + column
+          @drops.push(Drop { nozzle, x: carriage + offset, row: @fed - 5 * (251 - nozzle) })
+          left &= left - 1
+        }
+      }
+
+      carriage += if @is_on_left { 1 } else { -1 }
+    }
+
+    @is_on_left = not @is_on_left
+  }
+
+  fn feed(edit self, rows: Size) { @fed += rows }
+}
+
+// A design with no symmetry, in which about half the positions have a dot.
+pub data Noise { width: NoiseSize, height: NoiseSize, seed: u8 }
+pub type NoiseSize = Int where 1 <= it <= 300
+
+pub fn Noise.has_dot(self, x: Int, row: Int) -> Bool {
+  mixed = u64(x % @width + row % @height * 301 + Int(@seed) * 100_003) *% 0x9e37_79b9_7f4a_7c15
+  ((mixed ^ (mixed >> 29)) *% 0xbf58_476d_1ce4_e5b9) >> 63 == 1
+}
+
+pub fn Noise.pattern(self) -> Pattern {
+  Pattern.draw(@width, @height, (x, row) => @has_dot(x, row))
+}
+
+// Every (row, x) on the roll that should have a dot, in order.
+pub fn Noise.dots(self, roll: Roll) -> List<(Int, Int)> {
+  var dots = List<(Int, Int)>()
+  for row in 0..roll.length {
+    for x in 0..roll.width {
+      if @has_dot(x, row) { dots.push((row, x)) }
+    }
+  }
+
+  dots
+}
+
+pub fn set_of(nozzles: [Int]) -> NozzleSet { NozzleSet.where_true(nozzle => nozzles.has(nozzle)) }

@@ -34,7 +34,7 @@ pub fn Driver.print_pass(edit self) {
   @pass += 1
 }
 
-spec fn spares(firings: [NozzleSet], dead: NozzleSet) -> Bool {
+pub spec fn spares(firings: [NozzleSet], dead: NozzleSet) -> Bool {
   every firing in firings {
     every nozzle: Nozzle { not (firing.has(nozzle) and dead.has(nozzle)) }
   }

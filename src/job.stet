@@ -1,0 +1,61 @@
+// Runs the driver on the simulated printer, and reports what landed.
+import ./device { Printer }
+import ./driver { Driver }
+import ./head { NozzleSet, Roll }
+import ./inspector { Findings, Inspector }
+import ./pattern { Pattern }
+import ./plan { Plan }
+import ./simulator { Mishaps, Simulator }
+
+pub data Report { roll: Roll, passes: Int, findings: Findings, mishaps: Mishaps }
+
+// `clogged` nozzles are dead too, but only the printer knows it. Each row goes to `take_row` as it
+// leaves the head, and is then forgotten.
+pub fn print_roll<E>(
+  plan: Plan,
+  design: Pattern,
+  clogged: NozzleSet,
+  take_row: fn([u64]) fails E,
+) -> Report fails E {
+  // A dead nozzle is never fired, in any pass.
+  claim before Printer.sweep(_, firings) { driver.spares(firings, plan.dead) }
+
+  roll = plan.roll
+  blocked = NozzleSet.where_true(nozzle => plan.dead.has(nozzle) or clogged.has(nozzle))
+  var printer = Simulator(roll, blocked), inspection = Inspector(roll, design)
+  var head_driver = Driver(plan, design), passes = 0
+  while not head_driver.is_done() {
+    with Printer = edit printer { head_driver.print_pass() }
+    passes += 1
+    printer.unload(row => {
+      inspection.check_next_row(row)
+      take_row(row)
+    })
+  }
+
+  if inspection.findings.rows != roll.length { panic("the driver left paper under the head") }
+  Report { roll, passes, findings: inspection.findings, mishaps: printer.mishaps }
+}
+
+pub fn Report.is_perfect(self) -> Bool {
+  @findings.missing == 0 and @findings.stray == 0 and @mishaps == Mishaps {}
+}
+
+pub fn Report.text(self) -> Text {
+  var text = "roll: {@roll.width.with_commas()} dots wide, {@roll.length.with_commas()} long\n"
+  counts = [
+    ("passes", @passes),
+    ("dots in the pattern", @findings.wanted),
+    ("dots landed in place", @findings.wanted - @findings.missing),
+    ("dots missing", @findings.missing),
+    ("stray dots", @findings.stray),
+    ("drops on top of another", @mishaps.doubled),
+    ("drops off the paper", @mishaps.spilled),
+    ("dead nozzle firings", @mishaps.misfired),
+  ]
+
+  for (label, count) in counts { text.add("{label}: {count.with_commas()}\n") }
+  if @findings.first_flaw is some(flaw) { text.add("first flaw: row {flaw.row}, x {flaw.x}\n") }
+  text.add(if @is_perfect() { "result: perfect\n" } else { "result: spoiled\n" })
+  text
+}

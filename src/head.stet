@@ -31,8 +31,8 @@ pub type Nozzle = Int where 0 <= it < nozzle_count
 pub type Column = Int where 0 <= it < column_count
 pub type Direction = rightward | leftward
 
-pub type Width = Int where 1 <= it <= max_width, "must be from 1 to 65536"
-pub type Length = Size where it >= 1, "must be at least 1"
+pub type Width = Int where 1 <= it <= max_width
+pub type Length = Int where 1 <= it <= 1 << 56
 pub data Roll { width: Width, length: Length }
 
 // How many dots a column is to the right of column 0.

@@ -16,6 +16,7 @@ data Options {
   length: Length = 118_700,   // the rows along the roll
   dead: List<NozzleList>,     // the dead nozzles, from 0 to 251, as in 3,17,40-45
   clogged: List<NozzleList>,  // more dead nozzles, which the driver isn't told about
+  out: cli.File?,             // save what landed as a PBM picture
 }
 
 Options is cli.Cli {
@@ -43,6 +44,20 @@ fn read_design(file: cli.File) -> Pattern fails Failure {
   }
 }
 
+// The picture is written as the rows come, and only replaces `out` once it's whole.
+fn print_and_save(plan: Plan, design: Pattern, clogged: NozzleSet, out: Path) -> job.Report {
+  var report: job.Report? = none, encoded = List<u8>()
+  io.save_with(out, add => {
+    add(pbm.header(plan.roll.width, plan.roll.length))
+    report = job.print_roll(plan, design, clogged, row => {
+      pbm.encode_row(row, plan.roll.width, edit encoded)
+      add(encoded)
+    })
+  })
+
+  report else panic("a save that succeeds has run its closure")
+}
+
 fn run(options: Options) -> job.Report fails Failure {
   design = read_design(options.pattern)
   roll = Roll { width: options.width, length: options.length }
@@ -50,7 +65,20 @@ fn run(options: Options) -> job.Report fails Failure {
     fail Failure { problem: :refused, message: "the job is refused: {e}" }
   }
 
-  report = job.print_roll(plan, design, nozzle_list.union(options.clogged), _ => {})
+  clogged = nozzle_list.union(options.clogged)
+  report = match options.out {
+    none => job.print_roll(plan, design, clogged, _ => {})
+    some(out) => {
+      if io.is_same_file(out.path(), options.pattern.path()) {
+        fail Failure { problem: :bad_input, message: "--out would overwrite the pattern" }
+      }
+
+      print_and_save(plan, design, clogged, out.path())
+    }
+  } catch io.Error(e) {
+    fail Failure { problem: :lost_output, message: "the picture wasn't saved: {e}" }
+  }
+
   io.with_stdout(add => add(report.text())) catch e {
     fail Failure { problem: :lost_output, message: "the report is incomplete: {e}" }
   }

@@ -1,5 +1,7 @@
 // These tests run the real main on a simulated machine.
-import server/scenarios { CommandResult, run_command, start_command }
+import server/scenarios {
+  CommandResult, check_all_or_nothing, read_file_bytes, run_command, start_command, write_file,
+}
 
 fn with_tool(scene: fn()) {
   scenarios.run(
@@ -58,12 +60,46 @@ test "bad input exits with 2, and says what's wrong" with scenarios {
     ("steps.pbm --width 0", "--width must be 1 to 65536"),
     ("steps.pbm --width 65537", "--width must be 1 to 65536"),
     ("steps.pbm --length 0", "--length must be at least 1"),
+    ("steps.pbm --out ./steps.pbm", "--out would overwrite the pattern"),
     ("steps.pbm --dead 252", "must list nozzles from 0 to 251"),
   )
 
   with_tool(() => {
     refused = run_command(arguments)
     expect refused.exit_code == 2 and refused.stdout == "" and refused.stderr.contains(message)
+  })
+}
+
+test "the picture shows what landed, and not what should have" with scenarios {
+  (fault, first_row) = each(
+    ("--dead 62", [u8(0b1101_1011), 0b0100_0000]),
+    ("--clogged 62", [u8(0b0101_0011), 0b0100_0000]),
+  )
+
+  with_tool(() => {
+    _ = run_command("steps.pbm --width 10 --length 2 {fault} --out roll.pbm")
+    expect read_file_bytes("roll.pbm") == concat(["P4\n10 2\n", first_row, [0b0010_0100, 0x80]])
+  })
+}
+
+test "a refused job leaves no picture" with scenarios {
+  with_tool(() => {
+    expect run_command("{small_job} --dead 0-251 --out roll.pbm").exit_code == 4
+    expect read_file_bytes("roll.pbm") is none
+  })
+}
+
+test "a picture that can't be saved exits with 3" with scenarios {
+  with_tool(() => {
+    lost = run_command("{small_job} --out nowhere/roll.pbm")
+    expect lost.exit_code == 3 and lost.stderr.contains("the picture wasn't saved")
+  })
+}
+
+test "whatever fails, the picture is the old one or the new one" with scenarios {
+  with_tool(() => {
+    write_file("roll.pbm", "an older picture")
+    check_all_or_nothing("{small_job} --out roll.pbm")
   })
 }
 

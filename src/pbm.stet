@@ -32,6 +32,18 @@ pub fn decode(input: [u8]) -> Pattern fails Damage {
   if is_plain { decode_digits(body, width, height) } else { decode_bits(body, width, height) }
 }
 
+// The start of a P4 file, which its rows then follow.
+pub fn header(width: Extent, height: Extent) -> Text { "P4\n{width} {height}\n" }
+
+// Replaces `output` with one row of a P4 file. The dots are laid out as a Pattern's row is.
+pub fn encode_row(dots: [u64], width: Extent, edit output: List<u8>) {
+  require dots.size == pattern.words_for(width)
+
+  output.clear()
+  for word in dots { output.put_be64(word.reverse_bits()) }
+  output.truncate(width.ceil_div(8))
+}
+
 fn decode_digits(body: [u8], width: Extent, height: Extent) -> Pattern fails Damage {
   var at: Size = 0
   picture = Pattern.draw(width, height, (_, _) => {

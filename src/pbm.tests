@@ -1,3 +1,5 @@
+import ./model { Noise }
+
 fn rows_of(input: [u8]) -> List<List<u64>> {
   picture = decode(input)
   List.filled_by(picture.height, row => copy picture.row(row))
@@ -17,6 +19,17 @@ test "a row can take several words, and repeats down the roll" {
   picture = decode("P1 65 2\n1{"0".repeat(63)}1\n{"1".repeat(65)}")
   expect picture.row(each(0, 2, 1000)) == [1, 1]
   expect picture.row(1001) == [u64.max_value(), 1]
+}
+
+test "what's written reads back the same" (noise: Noise) {
+  picture = noise.pattern()
+  var file = copy header(picture.width, picture.height).bytes, encoded = List<u8>()
+  for row in 0..picture.height {
+    encode_row(picture.row(row), picture.width, edit encoded)
+    file.extend(encoded)
+  }
+
+  expect decode(file) == picture
 }
 
 test "a damaged file is refused, with the reason" {

@@ -1,0 +1,56 @@
+#!/usr/bin/env python3
+# Prints full-size rolls with the built program, $PROGRAM, and compares each saved picture, byte for
+# byte, with a tiling that's made here.
+import os
+import random
+import subprocess
+from pathlib import Path
+
+PATTERNS = Path(__file__).resolve().parent.parent / "patterns"
+
+# This only catches a gross slowdown, since a roll should take well under a second.
+TIME_LIMIT_SECONDS = 30
+
+
+def packed(digits):
+    padded = digits + "0" * (-len(digits) % 8)
+    return int(padded, 2).to_bytes(len(padded) // 8, "big")
+
+
+def check(pattern, rows, width, length, dead):
+    options = [f"--width={width}", f"--length={length}", f"--dead={dead}", "--out=roll.pbm"]
+    report = subprocess.run(
+        [os.environ["PROGRAM"], pattern, *options],
+        check=True, stdout=subprocess.PIPE, text=True, timeout=TIME_LIMIT_SECONDS,
+    ).stdout
+
+    tiled = [(row * (width // len(row) + 1))[:width] for row in rows]
+    expected = [packed(row) for row in tiled]
+    with open("roll.pbm", "rb") as picture:
+        assert picture.readline() + picture.readline() == b"P4\n%d %d\n" % (width, length)
+        for row in range(length):
+            wanted = expected[row % len(rows)]
+            assert picture.read(len(wanted)) == wanted, f"{pattern}: row {row} is wrong"
+        assert picture.read() == b""
+    os.remove("roll.pbm")
+
+    counts = [row.count("1") for row in tiled]
+    dots = sum(counts[row % len(rows)] for row in range(length))
+    assert f"dots landed in place: {dots:,}\n" in report, report
+    assert report.endswith("result: perfect\n"), report
+
+
+def check_sample(name, width, length, dead):
+    path = PATTERNS / f"{name}.pbm"
+    check(path, path.read_text().splitlines()[3:], width, length, dead)
+
+
+check_sample("ogee", 6260, 118_700, "3,17,40-45")  # A standard roll.
+check_sample("fans", 65_536, 5000, "0-188")  # The widest, with one nozzle left in each team.
+check_sample("trellis", 3, 1_000_000, "")  # A long ribbon.
+
+# A mural whose one repeat is wider than the roll, printed by a single column of nozzles.
+rng = random.Random(1)
+mural = [f"{rng.getrandbits(7001):07001b}" for _ in range(3001)]
+Path("mural.pbm").write_bytes(b"P4 7001 3001\n" + b"".join(map(packed, mural)))
+check("mural.pbm", mural, 6260, 50_000, ",".join(str(n) for n in range(252) if n % 4 != 1))

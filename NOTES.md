@@ -14,3 +14,12 @@
    Dead nozzles stop a job for no other reason.
 5. The report tells me what really landed, and never calls a spoiled roll good.
 6. A longer roll takes no more memory, and a few hundred million dot positions take seconds at most.
+
+## Other rules
+- The pattern starts at the roll's first row and left edge, and is cut off where the roll ends. Rows,
+  dots and nozzles are all counted from 0.
+- A roll under 63 rows long isn't crossed by every nozzle, and the ones that miss it can't stop it.
+- `--dead` and `--clogged` can be repeated, and their lists add up. An empty list names no nozzle.
+- A pattern file holds one picture. One with anything but blanks or P1 comments after it is refused.
+- A spoiled roll's picture is still saved. A refused job leaves `--out` alone, and `--out` may not
+  be the pattern or a pipe.

@@ -105,10 +105,13 @@ pub proof fn every_dot_is_assigned(plan: Plan, x: Size, row: Size) {
     }
   }
 
-  plan.early_row_is_printable(row % weave.advance)
+  // The row has the same team as one of those that were checked when the plan was made.
   prove weave.team_for_row(row) == weave.team_for_row(row % weave.advance)
 
+  plan.early_row_is_printable(row % weave.advance)
+
   if owner(plan.dead, weave.team_for_row(row), x % period) is some(nozzle) {
+    // The dot's owner is in the row's team, so there's a pass in which it's over the row.
     weave.team_crosses_its_row(plan.roll.length, row, nozzle)
     prove plan.assigns(weave.crossing_pass(row, nozzle), nozzle, x, row)
   }
@@ -127,7 +130,4 @@ pub proof fn no_dot_is_assigned_twice(
   require plan.assigns(pass, nozzle, x, row), plan.assigns(other_pass, other_nozzle, x, row)
 
   claim pass == other_pass and nozzle == other_nozzle
-
-  weave.only_its_team_crosses_a_row(row, pass, nozzle)
-  weave.only_its_team_crosses_a_row(row, other_pass, other_nozzle)
 }

@@ -10,7 +10,6 @@
 //     row 10             .     .           2    .
 //     row 15             .     .           .    3
 //     row 20             4     .           .    .      and so on, to nozzle 251 at row 1255
-import arrays
 import masks
 
 pub const column_count = 4
@@ -72,10 +71,17 @@ pub fn NozzleSet.where_true(is_in: fn(Nozzle) -> Bool) -> NozzleSet {
   claim every nozzle: Nozzle { result.has(nozzle) == is_in(nozzle) }
 
   NozzleSet {
-    words: arrays.filled_by(column => {
-      masks.bitmask_x64(bit => bit < nozzles_per_column and is_in(nozzle_at(column, bit)))
-    }),
+    words: [
+      column_word(0, is_in),
+      column_word(1, is_in),
+      column_word(2, is_in),
+      column_word(3, is_in),
+    ],
   }
+}
+
+fn column_word(column: Column, is_in: fn(Nozzle) -> Bool) -> u64 {
+  masks.bitmask_x64(bit => bit < nozzles_per_column and is_in(nozzle_at(column, bit)))
 }
 
 pub fn NozzleSet.has(self, nozzle: Nozzle) -> Bool {

@@ -2,7 +2,6 @@
 //
 // The four nozzles of a team take turns along their row. A dead nozzle's turns are dealt out evenly
 // to its healthy teammates, who also keep their own.
-import arrays
 import ./head { Nozzle, NozzleSet, Roll }
 import ./weave { Team }
 
@@ -18,11 +17,13 @@ pub type Plan {
   claim every row in 0..min(@roll.length, weave.advance) {
     has_healthy_nozzle(@dead, weave.team_for_row(row))
   }
-  claim every x in 0..period {
-    every nozzle: Nozzle {
-      @turns[x].has(nozzle) == (owner(@dead, weave.team_of(nozzle), x) == nozzle)
-    }
+  claim every x in 0..period { is_turn_at(@turns[x], @dead, x) }
+
+spec fn is_turn_at(turn: NozzleSet, dead: NozzleSet, x: Size) -> Bool {
+  every nozzle: Nozzle {
+    turn.has(nozzle) == (owner(dead, weave.team_of(nozzle), x) == nozzle)
   }
+}
 
 // The first row that no healthy nozzle crosses.
 pub data UnprintableRow { row: Size }
@@ -50,9 +51,12 @@ pub fn Plan.new(roll: Roll, dead: NozzleSet) -> Plan fails UnprintableRow {
     if not has_healthy_nozzle(dead, weave.team_for_row(row)) { fail UnprintableRow { row } }
   }
 
-  turns: [NozzleSet; period] = arrays.filled_by(x => {
-    NozzleSet.where_true(nozzle => owner(dead, weave.team_of(nozzle), x) == nozzle)
-  })
+  var turns = [NozzleSet {}; period]
+  for x in 0..period {
+    invariant every earlier in 0..x { is_turn_at(turns[earlier], dead, earlier) }
+
+    turns[x] = NozzleSet.where_true(nozzle => owner(dead, weave.team_of(nozzle), x) == nozzle)
+  }
 
   Plan { roll, dead, turns }
 }

@@ -3,7 +3,6 @@
 //
 // It counts the mistakes that would spoil a roll, and panics on an order that no printer could
 // obey.
-import arrays
 import ./device { Printer }
 import ./head { Column, Direction, Nozzle, NozzleSet, Roll }
 import ./pattern
@@ -81,8 +80,8 @@ fn Simulator.fire_column(edit self, direction: Direction, column: Column, firing
   @fire_beside_paper(column, firings[..arrival])
   @fire_beside_paper(column, firings[arrival + width..])
 
-  targets: [Target; head.nozzles_per_column] =
-    arrays.filled_by(bit => { @target(head.nozzle_at(column, bit)) })
+  var targets = [Target.nowhere; head.nozzles_per_column]
+  for bit in 0..targets.size { targets[bit] = @target(head.nozzle_at(column, bit)) }
 
   over_paper = firings[arrival..arrival + width]
   for start in 0..width by dots_per_block {

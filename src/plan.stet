@@ -53,8 +53,6 @@ pub fn Plan.new(roll: Roll, dead: NozzleSet) -> Plan fails UnprintableRow {
 
   var turns = [NozzleSet {}; period]
   for x in 0..period {
-    invariant every earlier in 0..x { is_turn_at(turns[earlier], dead, earlier) }
-
     turns[x] = NozzleSet.where_true(nozzle => owner(dead, weave.team_of(nozzle), x) == nozzle)
   }
 

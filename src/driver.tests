@@ -1,8 +1,8 @@
 import ./head { Roll }
 import ./model { Drop, Noise, PlainPrinter }
 
-fn drops_for(design: Pattern, roll: Roll, dead: NozzleSet) -> List<Drop> {
-  var driver = Driver(Plan(roll, dead), design), printer = PlainPrinter { width: roll.width }
+fn drops_for(design: Noise, roll: Roll, dead: NozzleSet) -> List<Drop> {
+  var driver = Driver(Plan(roll, dead)), printer = PlainPrinter { width: roll.width, design }
   with Printer = edit printer {
     while not driver.is_done() { driver.print_pass() }
   }
@@ -12,13 +12,14 @@ fn drops_for(design: Pattern, roll: Roll, dead: NozzleSet) -> List<Drop> {
 
 // The drops are the design's dots, each once, and none came from a dead nozzle.
 fn is_exact(noise: Noise, roll: Roll, dead: NozzleSet) -> Bool {
-  drops = drops_for(noise.pattern(), roll, dead)
+  drops = drops_for(noise, roll, dead)
   drops.map(drop => (drop.row, drop.x)).sorted() == noise.dots(roll)
     and drops.all(drop => drop.nozzle < 252 and not dead.has(drop.nozzle))
 }
 
 test "one row, worked by hand" {
-  solid = Pattern.draw(1, 1, (_, _) => true)
+  solid = Noise { width: 1, height: 1, seed: 6 }
+  expect solid.has_dot(0, 0)
   fired = drops_for(solid, Roll { width: 5, length: 1 }, model.set_of([125]))
 
   // Row 0's team is 62, 125, 188 and 251. The last reaches it first, and 62 covers for 125.

@@ -29,6 +29,7 @@ pub const max_width = 65_536
 pub type Nozzle = Int where 0 <= it < nozzle_count
 pub type Column = Int where 0 <= it < column_count
 pub type Direction = rightward | leftward
+pub type Delay = Int where 0 <= it <= stagger
 
 pub type Width = Int where 1 <= it <= max_width
 pub type Length = Int where 1 <= it <= 1 << 56
@@ -43,7 +44,7 @@ pub table column_offset(column: Column) -> Size {
 }
 
 // The nozzle that has this bit of its column's word.
-pub fn nozzle_at(column: Column, bit: Int) -> Nozzle {
+fn nozzle_at(column: Column, bit: Int) -> Nozzle {
   require 0 <= bit < nozzles_per_column
 
   bit * column_count + column
@@ -52,6 +53,20 @@ pub fn nozzle_at(column: Column, bit: Int) -> Nozzle {
 // The carriage moves one dot in each tick. It starts with the leading column over the paper's edge,
 // and stops with the trailing column over the other edge.
 pub fn ticks_per_sweep(width: Width) -> Size { width + stagger }
+
+// The tick at which a column plays the dot at x of its rows. Going left, it plays them backward.
+pub fn firing_tick(width: Width, direction: Direction, delay: Delay, x: Size) -> Size {
+  require x < width
+
+  claim result < ticks_per_sweep(width)
+
+  dots_before = match direction {
+    :rightward => x
+    :leftward => width - 1 - x
+  }
+
+  delay + dots_before
+}
 
 // Where a column is at a tick of a sweep. That's off the paper for some ticks at either end.
 pub fn x_at(width: Width, direction: Direction, column: Column, tick: Size) -> Int {
@@ -63,8 +78,12 @@ pub fn x_at(width: Width, direction: Direction, column: Column, tick: Size) -> I
   carriage + column_offset(column)
 }
 
-// A set of nozzles, as the head takes it at each tick: a word for each column, in which bit 0 is
-// the column's first nozzle. No nozzle has bit 63.
+// The positions along a row at which a nozzle may fire. Position x has bit x % 64.
+pub type Turns = u64
+
+pub fn has_turn(turns: Turns, x: Size) -> Bool { (turns >> (x % 64)) & 1 == 1 }
+
+// A word for each column, in which bit 0 is the column's first nozzle.
 pub data NozzleSet { words: [u64; column_count] = [0; column_count] }
 
 pub fn NozzleSet.where_true(is_in: fn(Nozzle) -> Bool) -> NozzleSet {

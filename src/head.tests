@@ -1,7 +1,7 @@
-test "the firing format, worked by hand" {
-  firing = NozzleSet.where_true(nozzle => nozzle is 0 | 4 | 6 | 251)
-  expect firing.words == [0b11, 0, 0b10, 1 << 62]
-  expect firing.list() == [0, 4, 6, 251]
+test "a set of nozzles, worked by hand" {
+  set = NozzleSet.where_true(nozzle => nozzle is 0 | 4 | 6 | 251)
+  expect set.words == [0b11, 0, 0b10, 1 << 62]
+  expect set.list() == [0, 4, 6, 251]
   expect NozzleSet.where_true(_ => true).words == [(u64(1) << 63) - 1; 4]
 }
 

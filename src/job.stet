@@ -13,17 +13,17 @@ pub data Report { roll: Roll, passes: Int, findings: Findings, mishaps: Mishaps 
 // leaves the head, and is then forgotten.
 pub fn print_roll<E>(
   plan: Plan,
-  design: Pattern,
+  design: Frozen<Pattern>,
   clogged: NozzleSet,
   take_row: fn([u64]) fails E,
 ) -> Report fails E {
   // A dead nozzle is never fired, in any pass.
-  claim before Printer.sweep(_, firings) { driver.spares(firings, plan.dead) }
+  tested claim before Printer.sweep(orders) { driver.spares(orders, plan.dead) }
 
   roll = plan.roll
   blocked = NozzleSet.where_true(nozzle => plan.dead.has(nozzle) or clogged.has(nozzle))
-  var printer = Simulator(roll, blocked), inspection = Inspector(roll, design)
-  var head_driver = Driver(plan, design), passes = 0
+  var printer = Simulator(roll, blocked, design), inspection = Inspector(roll, design)
+  var head_driver = Driver(plan), passes = 0
   while not head_driver.is_done() {
     with Printer = edit printer { head_driver.print_pass() }
     passes += 1

@@ -5,7 +5,7 @@ type TestLength = Int where 1 <= it <= 70
 
 fn is_printed_perfectly(noise: Noise, roll: Roll, dead: NozzleSet) -> Bool {
   var inked = List<(Int, Int)>(), row = 0
-  report = print_roll(Plan(roll, dead), noise.pattern(), NozzleSet {}, words => {
+  report = print_roll(Plan(roll, dead), Frozen.of(noise.pattern()), NozzleSet {}, words => {
     for x in 0..roll.width {
       if (words[x / 64] >> (x % 64)) & 1 == 1 { inked.push((row, x)) }
     }
@@ -27,7 +27,7 @@ test "a roll that goes round the printer's ring of rows twice" {
 }
 
 test "a clog that the driver doesn't know of leaves stripes, and the report says so" {
-  solid = Pattern.draw(1, 1, (_, _) => true)
+  solid = Frozen.of(Pattern.draw(1, 1, (_, _) => true))
   plan = Plan(Roll { width: 100, length: 127 }, NozzleSet {})
 
   // Nozzle 125 has every fourth dot of rows 0, 63 and 126, from x = 1.

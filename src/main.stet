@@ -45,7 +45,12 @@ fn read_design(file: cli.File) -> Pattern fails Failure {
 }
 
 // The picture is written as the rows come, and only replaces `out` once it's whole.
-fn print_and_save(plan: Plan, design: Pattern, clogged: NozzleSet, out: Path) -> job.Report {
+fn print_and_save(
+  plan: Plan,
+  design: Frozen<Pattern>,
+  clogged: NozzleSet,
+  out: Path,
+) -> job.Report {
   var report: job.Report? = none, encoded = List<u8>()
   io.save_with(out, add => {
     add(pbm.header(plan.roll.width, plan.roll.length))
@@ -59,7 +64,7 @@ fn print_and_save(plan: Plan, design: Pattern, clogged: NozzleSet, out: Path) ->
 }
 
 fn run(options: Options) -> job.Report fails Failure {
-  design = read_design(options.pattern)
+  design = Frozen.of(read_design(options.pattern))
   roll = Roll { width: options.width, length: options.length }
   plan = Plan(roll, nozzle_list.union(options.dead)) catch e {
     fail Failure { problem: :refused, message: "the job is refused: {e}" }

@@ -1,30 +1,35 @@
 // A slow and obvious printer, with helpers for the tests that use it. It follows one drop at a
 // time, and has the head's measurements written out again, so that it shares no arithmetic with the
 // code.
-import ./device { Printer }
-import ./head { Direction, NozzleSet, Roll }
+import ./device { Printer, Sweep }
+import ./head { NozzleSet, Roll }
 import ./pattern { Pattern }
 
 pub data Drop { nozzle: Int, x: Int, row: Int }
 
-pub data PlainPrinter { width: Int, fed: Int = 0, is_on_left: Bool = true, drops: List<Drop> = [] }
+pub data PlainPrinter {
+  width: Int,
+  design: Noise,
+  fed: Int = 0,
+  is_on_left: Bool = true,
+  drops: List<Drop> = [],
+}
 
 pub PlainPrinter is Printer {
-  fn sweep(edit self, direction: Direction, firings: [NozzleSet]) {
-    if (direction is :rightward) != @is_on_left { panic("the carriage is already on that side") }
-    if firings.size != @width + 57 { panic("a sweep needs a firing for each tick") }
-    var carriage = if @is_on_left { -57 } else { @width - 1 }
-    for firing in firings {
-      for column, offset in [0, 11, 46, 57] {
-        var left = firing.words[column]
-        while left != 0 {
-          nozzle = 4 * left.trailing_zeros() + column
-          @drops.push(Drop { nozzle, x: carriage + offset, row: @fed - 5 * (251 - nozzle) })
-          left &= left - 1
+  fn sweep(edit self, orders: Sweep) {
+    is_rightward = orders.direction is :rightward
+    if is_rightward != @is_on_left { panic("the carriage is already on that side") }
+    for nozzle, turns in orders.turns {
+      if turns == 0 { continue }
+      for dots_played in 0..@width {
+        tick = orders.delays[nozzle % 4] + dots_played
+        carriage = if is_rightward { tick - 57 } else { @width - 1 - tick }
+        x = if is_rightward { dots_played } else { @width - 1 - dots_played }
+        if (turns >> (x % 64)) & 1 == 1 and @design.has_dot(x, orders.first_row + 5 * nozzle) {
+          row = @fed - 5 * (251 - nozzle)
+          @drops.push(Drop { nozzle, x: carriage + [0, 11, 46, 57][nozzle % 4], row })
         }
       }
-
-      carriage += if @is_on_left { 1 } else { -1 }
     }
 
     @is_on_left = not @is_on_left
@@ -38,7 +43,8 @@ pub data Noise { width: NoiseSize, height: NoiseSize, seed: u8 }
 pub type NoiseSize = Int where 1 <= it <= 300
 
 pub fn Noise.has_dot(self, x: Int, row: Int) -> Bool {
-  mixed = u64(x % @width + row % @height * 301 + Int(@seed) * 100_003) *% 0x9e37_79b9_7f4a_7c15
+  place = x % @width + row.floor_mod(@height) * 301
+  mixed = u64(place + Int(@seed) * 100_003) *% 0x9e37_79b9_7f4a_7c15
   ((mixed ^ (mixed >> 29)) *% 0xbf58_476d_1ce4_e5b9) >> 63 == 1
 }
 

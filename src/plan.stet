@@ -2,7 +2,8 @@
 //
 // The four nozzles of a team take turns along their row. A dead nozzle's turns are dealt out evenly
 // to its healthy teammates, who also keep their own.
-import ./head { Nozzle, NozzleSet, Roll }
+import masks
+import ./head { Nozzle, NozzleSet, Roll, Turns }
 import ./weave { Team }
 
 // The turns repeat after this many dots.
@@ -11,17 +12,16 @@ pub const period = 64
 pub type Plan {
   pub readonly roll: Roll,
   pub readonly dead: NozzleSet,
-  // The nozzles whose turn it is at each x, modulo the period.
-  pub readonly turns: [NozzleSet; period],
+  pub readonly turns: [Turns; head.nozzle_count],
 }
   claim every row in 0..min(@roll.length, weave.advance) {
     has_healthy_nozzle(@dead, weave.team_for_row(row))
   }
-  claim every x in 0..period { is_turn_at(@turns[x], @dead, x) }
+  claim every nozzle in 0..head.nozzle_count { are_turns_of(@turns[nozzle], @dead, nozzle) }
 
-spec fn is_turn_at(turn: NozzleSet, dead: NozzleSet, x: Size) -> Bool {
-  every nozzle: Nozzle {
-    turn.has(nozzle) == (owner(dead, weave.team_of(nozzle), x) == nozzle)
+spec fn are_turns_of(turns: Turns, dead: NozzleSet, nozzle: Nozzle) -> Bool {
+  every x in 0..period {
+    head.has_turn(turns, x) == (owner(dead, weave.team_of(nozzle), x) == nozzle)
   }
 }
 
@@ -51,9 +51,9 @@ pub fn Plan.new(roll: Roll, dead: NozzleSet) -> Plan fails UnprintableRow {
     if not has_healthy_nozzle(dead, weave.team_for_row(row)) { fail UnprintableRow { row } }
   }
 
-  var turns = [NozzleSet {}; period]
-  for x in 0..period {
-    turns[x] = NozzleSet.where_true(nozzle => owner(dead, weave.team_of(nozzle), x) == nozzle)
+  var turns = [u64(0); head.nozzle_count]
+  for nozzle in 0..head.nozzle_count {
+    turns[nozzle] = masks.bitmask_x64(x => owner(dead, weave.team_of(nozzle), x) == nozzle)
   }
 
   Plan { roll, dead, turns }
@@ -87,7 +87,7 @@ fn owner(dead: NozzleSet, team: Team, x: Size) -> Nozzle? {
 
 // Whether the plan has this nozzle print the dot at (x, row) in this pass.
 pub spec fn Plan.assigns(self, pass: Size, nozzle: Nozzle, x: Size, row: Size) -> Bool {
-  weave.row_under(pass, nozzle) == row and @turns[x % period].has(nozzle)
+  weave.row_under(pass, nozzle) == row and head.has_turn(@turns[nozzle], x)
 }
 
 proof fn Plan.early_row_is_printable(self, row: Size) {

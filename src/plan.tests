@@ -5,7 +5,7 @@ fn plan_for(length: head.Length, dead: [Int]) -> Plan {
 // How many dots in 64 each nozzle of team 7 prints.
 fn loads(dead: [Int]) -> List<Int> {
   plan = plan_for(1000, dead)
-  [7, 70, 133, 196].map(nozzle => plan.turns.count(turn => turn.has(nozzle)))
+  [7, 70, 133, 196].map(nozzle => plan.turns[nozzle].count_ones())
 }
 
 test "a dead nozzle's share is spread evenly over its teammates" {
@@ -27,5 +27,7 @@ test "a dead team stops a roll that reaches its first row, and no shorter one" {
 test "any one column can do all the work" {
   column = each(0..4)
   plan = plan_for(1000, List.filled_by(252, n => n).filter(nozzle => nozzle % 4 != column))
-  expect plan.turns.all(turn => turn == NozzleSet.where_true(nozzle => nozzle % 4 == column))
+  for nozzle, turns in plan.turns {
+    expect turns == if nozzle % 4 == column { u64.max_value() } else { 0 }
+  }
 }

@@ -1,15 +1,13 @@
-// A simulated printer. It knows the head's geometry, and nothing of the weave or the pattern: ink
-// lands wherever a nozzle is when it fires. It holds only the rows that are under the head.
+// A simulated printer. It knows the head's geometry, and nothing of the weave: ink lands wherever a
+// nozzle is when it fires. It holds only the rows that are under the head.
 //
 // It counts the mistakes that would spoil a roll, and panics on an order that no printer could
 // obey.
-import ./device { Printer }
+import ./device { Printer, Sweep }
 import ./head { Column, Direction, Nozzle, NozzleSet, Roll }
-import ./pattern
-import ./squares { Squares }
+import ./pattern { Pattern, Tiler }
 
 const rows_under_head = head.span + 1
-const dots_per_block = 64 * squares.lanes
 
 // The drops that the finished paper can't show.
 pub data Mishaps {
@@ -21,28 +19,28 @@ pub data Mishaps {
 pub type Simulator {
   roll: Roll,
   dead: NozzleSet,
+  design: Frozen<Pattern>,
   carriage_heading: Direction = :rightward,
   fed: Size = 0,       // This is also the row that the last nozzle is over.
   unloaded: Size = 0,  // The rows before this one are gone.
 
-  // A ring of rows with a bit for each dot, in which each row is padded to whole blocks.
+  // A ring of rows with a bit for each dot.
   paper: List<u64>,
+  tiler: Tiler = Tiler(),
   pub readonly mishaps: Mishaps = Mishaps {},
 }
 
-// Where one nozzle's drops go in a sweep.
-type Target = nowhere | off_paper | row_at(Size)
-
-pub fn Simulator.new(roll: Roll, dead: NozzleSet) -> Simulator {
-  Simulator { roll, dead, paper: List.filled(rows_under_head * stride(roll), u64(0)) }
+pub fn Simulator.new(roll: Roll, dead: NozzleSet, design: Frozen<Pattern>) -> Simulator {
+  paper = List.filled(rows_under_head * pattern.words_for(roll.width), u64(0))
+  Simulator { roll, dead, design, paper }
 }
 
 pub Simulator is Printer {
-  fn sweep(edit self, direction: Direction, firings: [NozzleSet]) {
+  fn sweep(edit self, orders: Sweep) {
+    direction = orders.direction
     if direction != @carriage_heading { panic("the carriage is already on that side") }
-    if firings.size != head.ticks_per_sweep(@roll.width) { panic("each tick needs one firing") }
     if @unloaded < @finished_rows() { panic("the finished rows haven't been unloaded") }
-    for column in 0..head.column_count { @fire_column(direction, column, firings) }
+    for nozzle in 0..head.nozzle_count { @fire(nozzle, orders) }
     @carriage_heading = if direction is :rightward { :leftward } else { :rightward }
   }
 
@@ -63,72 +61,53 @@ pub fn Simulator.unload<E>(edit self, take_row: fn([u64]) fails E) fails E {
 
 fn Simulator.finished_rows(self) -> Int { min(@fed - head.span, @roll.length) }
 
-fn stride(roll: Roll) -> Size { roll.width.ceil_div(dots_per_block) * squares.lanes }
-
-fn Simulator.row_start(self, row: Size) -> Size { row % rows_under_head * stride(@roll) }
-
-fn Simulator.target(self, nozzle: Nozzle) -> Target {
-  if @dead.has(nozzle) { return :nowhere }
-  row = @fed - head.span + nozzle * head.pitch
-  if 0 <= row < @roll.length { :row_at(@row_start(row)) } else { :off_paper }
+fn Simulator.row_start(self, row: Size) -> Size {
+  row % rows_under_head * pattern.words_for(@roll.width)
 }
 
-fn Simulator.fire_column(edit self, direction: Direction, column: Column, firings: [NozzleSet]) {
+// How far to the right of their place in the design a column's dots land.
+fn drift(width: head.Width, orders: Sweep, column: Column) -> Int {
+  tick = head.firing_tick(width, orders.direction, orders.delays[column], 0)
+  head.x_at(width, orders.direction, column, tick)
+}
+
+fn Simulator.fire(edit self, nozzle: Nozzle, orders: Sweep) {
   width = @roll.width
-  first_x = head.x_at(width, direction, column, 0)
-  arrival = if direction is :rightward { -first_x } else { first_x - (width - 1) }
-  @fire_beside_paper(column, firings[..arrival])
-  @fire_beside_paper(column, firings[arrival + width..])
-
-  var targets = [Target.nowhere; head.nozzles_per_column]
-  for bit in 0..targets.size { targets[bit] = @target(head.nozzle_at(column, bit)) }
-
-  over_paper = firings[arrival..arrival + width]
-  for start in 0..width by dots_per_block {
-    var block = squares.blank
-    for i in 0..min(dots_per_block, width - start) {
-      x = start + i
-      tick = if direction is :rightward { x } else { width - 1 - x }
-      block[i % 64][i / 64] = over_paper[tick].words[column]
-    }
-
-    squares.transpose(edit block)
-    land(block, targets, edit @paper[start / 64..], edit @mishaps)
-  }
-}
-
-fn Simulator.fire_beside_paper(edit self, column: Column, firings: [NozzleSet]) {
-  dead = @dead.words[column]
-  for firing in firings {
-    fired = firing.words[column]
-    if fired >> head.nozzles_per_column != 0 { panic("no nozzle has bit 63") }
-    @mishaps.misfired += (fired & dead).count_ones()
-    @mishaps.spilled += (fired & ~dead).count_ones()
-  }
-}
-
-// Each line of the block has one nozzle's drops, and `paper` starts at the block's first x.
-simd fn land(
-  block: Squares,
-  targets: [Target; head.nozzles_per_column],
-  edit paper: [u64],
-  edit mishaps: Mishaps,
-) {
-  if count_drops(block[head.nozzles_per_column]) > 0 { panic("no nozzle has bit 63") }
-  for bit, target in targets {
-    drops = block[bit]
-    match target {
-      :nowhere => mishaps.misfired += count_drops(drops)
-      :off_paper => mishaps.spilled += count_drops(drops)
-      :row_at(start) => {
-        edit ink = paper[start..start + squares.lanes]
-        var doubled = [u64(0); squares.lanes]
-        for lane in 0..squares.lanes { doubled[lane] = ink[lane] & drops[lane] }
-        for lane in 0..squares.lanes { ink[lane] |= drops[lane] }
-        mishaps.doubled += count_drops(doubled)
+  turns = orders.turns[nozzle]
+  row = @fed - head.span + nozzle * head.pitch
+  start = @row_start(max(row, 0))
+  shift = drift(width, orders, nozzle % head.column_count)
+  dots = @tiler.tile(@design, orders.first_row + nozzle * head.pitch, width)
+  edit ink = @paper[start..start + dots.size]
+  if @dead.has(nozzle) {
+    @mishaps.misfired += dots.sum(word => (word & turns).count_ones())
+  } else if not (0 <= row < @roll.length) {
+    @mishaps.spilled += dots.sum(word => (word & turns).count_ones())
+  } else if shift == 0 {
+    @mishaps.doubled += land(dots, turns, edit ink)
+  } else {
+    for x in 0..width {
+      if ((dots[x / 64] & turns) >> (x % 64)) & 1 == 0 { continue }
+      at = x + shift
+      if 0 <= at < width {
+        @mishaps.doubled += Int((ink[at / 64] >> (at % 64)) & 1)
+        ink[at / 64] |= u64(1) << (at % 64)
+      } else {
+        @mishaps.spilled += 1
       }
     }
   }
 }
 
-inline fn count_drops(drops: [u64; squares.lanes]) -> Int { drops.sum(word => word.count_ones()) }
+// Returns the number of drops that landed on ink.
+simd fn land(dots: [u64], turns: head.Turns, edit ink: [u64]) -> Int {
+  require ink.size == dots.size
+
+  var doubled = 0
+  for i, word in dots {
+    doubled += (ink[i] & word & turns).count_ones()
+    ink[i] |= word & turns
+  }
+
+  doubled
+}

@@ -1,7 +1,7 @@
 import random
 import sim
 import tasks
-import ./model { PlainPrinter }
+import ./model { Noise, PlainPrinter }
 import ./weave
 
 type TestWidth = Int where 1 <= it <= 600
@@ -11,17 +11,21 @@ type Feed = Int where 0 <= it <= 1500
 // What a run leaves: each (row, x) that has ink, in order, and the other drops.
 data Outcome { inked: List<(Int, Int)>, mishaps: Mishaps }
 
-// A few nozzles do most of the firing, and half the drops are aimed at one x, so drops often meet.
-fn careless_firings(width: Int, direction: Direction, edit rng: random.Rng) -> List<NozzleSet> {
-  var firings = List.filled(width + 57, NozzleSet {})
-  for _ in 0..60 {
-    column = rng.below(4)
-    aimed = weave.firing_tick(width, direction, column, width / 2)
-    tick = if rng.below(2) == 0 { aimed } else { rng.below(firings.size) }
-    firings[tick].words[column] |= u64(1) << [0, 1, 31, 62, rng.below(63)][rng.below(5)]
+// A few nozzles do most of the firing, and half their turns are at x = 0, so drops often meet. Half
+// the sweeps play the right rows at the right time, and the others get one or both wrong.
+fn careless_orders(direction: Direction, fed: Size, edit rng: random.Rng) -> Sweep {
+  var orders = Sweep { direction, first_row: fed - 1255, delays: [0; 4], turns: [0; 252] }
+  for column in 0..4 { orders.delays[column] = weave.delay(direction, column) }
+  if rng.below(4) == 0 { orders.first_row += rng.below(21) - 10 }
+  if rng.below(4) == 0 { orders.delays[rng.below(4)] = rng.below(58) }
+  for _ in 0..20 {
+    nozzle = [0, 1, 2, 126, 127, 251, rng.below(252)][rng.below(7)]
+    for _ in 0..rng.below(12) {
+      orders.turns[nozzle] |= u64(1) << [0, rng.below(64)][rng.below(2)]
+    }
   }
 
-  firings
+  orders
 }
 
 fn expected_outcome(plain: PlainPrinter, roll: Roll, dead: NozzleSet) -> Outcome {
@@ -43,19 +47,22 @@ fn expected_outcome(plain: PlainPrinter, roll: Roll, dead: NozzleSet) -> Outcome
 
 // Sends both printers the same sweeps, each followed by its feed, and then feeds the roll out.
 fn compare(roll: Roll, dead: NozzleSet, feeds: [Feed], seed: u8) -> Outcome {
-  var simulator = Simulator(roll, dead), plain = PlainPrinter { width: roll.width }
+  noise = Noise { width: 1 + Int(seed) * 7 % 300, height: 11, seed }
+  design = Frozen.of(noise.pattern())
+  var simulator = Simulator(roll, dead, design)
+  var plain = PlainPrinter { width: roll.width, design: noise }
   var rng = random.new(seed), inked = List<(Int, Int)>(), row = 0
   for pass in 0..=feeds.size {
     direction: Direction = if pass % 2 == 0 { :rightward } else { :leftward }
-    firings = careless_firings(roll.width, direction, edit rng)
+    orders = careless_orders(direction, plain.fed, edit rng)
     rows = if pass < feeds.size { feeds[pass] } else { roll.length + 1255 }
     with Printer = edit plain {
-      Printer.sweep(direction, firings)
+      Printer.sweep(orders)
       Printer.feed(rows)
     }
 
     with Printer = edit simulator {
-      Printer.sweep(direction, firings)
+      Printer.sweep(orders)
       Printer.feed(rows)
     }
 
@@ -94,13 +101,12 @@ test "every kind of mishap is counted, at the edges of a block and round the rin
   expect outcome.mishaps.spilled > 0 and outcome.mishaps.misfired > 0
 }
 
-fn obeys(direction: Direction, ticks: Size, spare_bit_tick: Size? = none, fed: Size = 0) -> Bool {
+fn obeys(direction: Direction, fed: Size = 0) -> Bool {
   tasks.isolated(() => {
-    var firings = List.filled(ticks, NozzleSet {})
-    if spare_bit_tick is some(tick) { firings[tick].words[0] = 1 << 63 }
-    with Printer = Simulator(Roll { width: 10, length: 10 }, NozzleSet {}) {
+    design = Frozen.of(Pattern.draw(1, 1, (_, _) => true))
+    with Printer = Simulator(Roll { width: 10, length: 10 }, NozzleSet {}, design) {
       Printer.feed(fed)
-      Printer.sweep(direction, firings)
+      Printer.sweep(Sweep { direction, first_row: 0, delays: [0; 4], turns: [0; 252] })
     }
 
     true
@@ -110,10 +116,8 @@ fn obeys(direction: Direction, ticks: Size, spare_bit_tick: Size? = none, fed: S
 }
 
 test "an impossible order panics" {
-  sim.allow_panics(4)
-  expect obeys(:rightward, 67, fed: 1255)
-  expect not obeys(:rightward, 67, fed: 1256)
-  expect not obeys(:leftward, 67)
-  expect not obeys(:rightward, each(66, 68))
-  expect not obeys(:rightward, 67, each(0, 60))
+  sim.allow_panics(2)
+  expect obeys(:rightward, fed: 1255)
+  expect not obeys(:rightward, fed: 1256)
+  expect not obeys(:leftward)
 }

@@ -4,7 +4,7 @@
 // no factor, so the passes fill each other's gaps. Every row is crossed by a *team* of four nozzles
 // that are 63 apart, each in a different pass. Since 63 is odd they're in four different columns,
 // so a team outlives the loss of any three columns.
-import ./head { Column, Direction, Length, Nozzle, Width }
+import ./head { Column, Delay, Direction, Length, Nozzle, Width }
 
 pub const advance = 63
 pub const team_size = head.nozzle_count / advance
@@ -62,24 +62,16 @@ pub fn direction_of(pass: Size) -> Direction {
 }
 
 // How many ticks a column trails the leading one by, and so has to wait before it fires.
-fn delay(direction: Direction, column: Column) -> Size {
+pub fn delay(direction: Direction, column: Column) -> Delay {
+  // After that wait, the column is over each dot as it plays it.
+  claim every width: Width, x: Size {
+    if x < width {
+      head.x_at(width, direction, column, head.firing_tick(width, direction, result, x)) == x
+    }
+  }
+
   match direction {
     :rightward => head.stagger - head.column_offset(column)
     :leftward => head.column_offset(column)
   }
-}
-
-// The tick at which a column has to fire to hit x.
-pub fn firing_tick(width: Width, direction: Direction, column: Column, x: Size) -> Size {
-  require x < width
-
-  claim result < head.ticks_per_sweep(width)
-  claim head.x_at(width, direction, column, result) == x
-
-  dots_before = match direction {
-    :rightward => x
-    :leftward => width - 1 - x
-  }
-
-  dots_before + delay(direction, column)
 }

@@ -15,7 +15,11 @@ test "every row is crossed by its team, with one nozzle from each column" {
   }
 }
 
+fn ticks_to_hit(direction: Direction, x: Size) -> List<Size> {
+  [0, 1, 2, 3].map(column => head.firing_tick(100, direction, delay(direction, column), x))
+}
+
 test "the column that leads going right trails going left" {
-  expect [0, 1, 2, 3].map(column => firing_tick(100, :rightward, column, 0)) == [57, 46, 11, 0]
-  expect [0, 1, 2, 3].map(column => firing_tick(100, :leftward, column, 99)) == [0, 11, 46, 57]
+  expect ticks_to_hit(:rightward, 0) == [57, 46, 11, 0]
+  expect ticks_to_hit(:leftward, 99) == [0, 11, 46, 57]
 }

@@ -8,7 +8,7 @@ import ./head { Delay, Direction, Turns }
 // roll's width, a dot at each tick. It fires at the dots that are in its turns.
 pub data Sweep {
   direction: Direction,
-  first_row: Int,  // The row that nozzle 0 plays. The others' are a pitch apart.
+  first_row: Int,                      // Nozzle 0's row. Each next nozzle's is a pitch on.
   delays: [Delay; head.column_count],  // The ticks that each column waits before it starts.
   turns: [Turns; head.nozzle_count],
 }

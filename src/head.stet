@@ -81,6 +81,8 @@ pub fn x_at(width: Width, direction: Direction, column: Column, tick: Size) -> I
 // The positions along a row at which a nozzle may fire. Position x has bit x % 64.
 pub type Turns = u64
 
+pub const every_turn: Turns = 0xffff_ffff_ffff_ffff
+
 pub fn has_turn(turns: Turns, x: Size) -> Bool { (turns >> (x % 64)) & 1 == 1 }
 
 // A word for each column, in which bit 0 is the column's first nozzle.

@@ -1,6 +1,7 @@
 // Compares the rows that come out of the printer with the design, a word at a time.
+import ./dots
 import ./head { Roll }
-import ./pattern { Pattern, Tiler }
+import ./pattern { Pattern }
 
 pub data Position { row: Size, x: Size }
 
@@ -16,27 +17,31 @@ pub type Inspector {
   roll: Roll,
   design: read Pattern,
   pub readonly findings: Findings = Findings {},
-  tiler: Tiler = Tiler(),
+  expected: List<u8>,  // This is only kept so that each row can reuse its memory.
 }
 
-pub fn Inspector.new(roll: Roll, design: read Pattern) -> Inspector { Inspector { roll, design } }
+pub fn Inspector.new(roll: Roll, design: read Pattern) -> Inspector {
+  Inspector { roll, design, expected: dots.blank_row(roll.width) }
+}
 
-pub fn Inspector.check_next_row(edit self, inked: [u64]) {
-  require inked.size == pattern.words_for(@roll.width)
-
+pub fn Inspector.check_next_row(edit self, inked: [u8]) {
   row = @findings.rows
-  expected = @tiler.tile(@design, row, @roll.width)
-  @findings.wanted += pattern.count_dots(expected)
-  if inked != expected { @findings.note_flaws(row, inked, expected) }
+  @design.tile(row, @roll.width, edit @expected)
+  @findings.wanted += dots.count_in(@expected, head.every_turn)
+  if inked != @expected { @findings.note_flaws(row, inked, @expected) }
   @findings.rows += 1
 }
 
-fn Findings.note_flaws(edit self, row: Size, inked: [u64], expected: [u64]) {
-  for i, ink in inked {
-    @missing += (expected[i] & ~ink).count_ones()
-    @stray += (ink & ~expected[i]).count_ones()
-    if @first_flaw is none and ink != expected[i] {
-      @first_flaw = Position { row, x: 64 * i + (ink ^ expected[i]).trailing_zeros() }
+simd fn Findings.note_flaws(edit self, row: Size, inked: [u8], expected: [u8]) {
+  require inked.size == expected.size
+
+  for word in 0..inked.size / 8 {
+    ink = inked.load_be64(word * 8)
+    wanted = expected.load_be64(word * 8)
+    @missing += (wanted & ~ink).count_ones()
+    @stray += (ink & ~wanted).count_ones()
+    if @first_flaw is none and ink != wanted {
+      @first_flaw = Position { row, x: 64 * word + (ink ^ wanted).leading_zeros() }
     }
   }
 }

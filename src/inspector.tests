@@ -7,12 +7,12 @@ fn matches_plain_count(noise: Noise, width: TestWidth, flips: [(Int, Int)]) -> B
   design = noise.pattern()
   var inspector = Inspector(Roll { width, length: 3 }, design), plain = Findings { rows: 3 }
   for row in 0..3 {
-    var inked = List.filled((width + 63) / 64, u64(0))
+    var inked = dots.blank_row(width)
     for x in 0..width {
       is_wanted = noise.has_dot(x, row)
       is_flipped = flips.has((row, x))
       if is_wanted { plain.wanted += 1 }
-      if is_wanted != is_flipped { inked[x / 64] |= u64(1) << (x % 64) }
+      if is_wanted != is_flipped { dots.add(edit inked, x) }
       if is_flipped {
         if is_wanted { plain.missing += 1 } else { plain.stray += 1 }
         if plain.first_flaw is none { plain.first_flaw = Position { row, x } }

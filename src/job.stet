@@ -15,7 +15,7 @@ pub fn print_roll<E>(
   plan: Plan,
   design: Frozen<Pattern>,
   clogged: NozzleSet,
-  take_row: fn([u64]) fails E,
+  take_row: fn([u8]) fails E,
 ) -> Report fails E {
   // A dead nozzle is never fired, in any pass.
   tested claim before Printer.sweep(orders) { driver.spares(orders, plan.dead) }

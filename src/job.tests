@@ -5,9 +5,9 @@ type TestLength = Int where 1 <= it <= 70
 
 fn is_printed_perfectly(noise: Noise, roll: Roll, dead: NozzleSet) -> Bool {
   var inked = List<(Int, Int)>(), row = 0
-  report = print_roll(Plan(roll, dead), Frozen.of(noise.pattern()), NozzleSet {}, words => {
+  report = print_roll(Plan(roll, dead), Frozen.of(noise.pattern()), NozzleSet {}, bytes => {
     for x in 0..roll.width {
-      if (words[x / 64] >> (x % 64)) & 1 == 1 { inked.push((row, x)) }
+      if (bytes[x / 8] >> (7 - x % 8)) & 1 == 1 { inked.push((row, x)) }
     }
 
     row += 1

@@ -2,6 +2,7 @@
 import cli
 import io
 import system
+import ./dots
 import ./head { Length, NozzleSet, Roll, Width }
 import ./job
 import ./nozzle_list { NozzleList }
@@ -51,13 +52,11 @@ fn print_and_save(
   clogged: NozzleSet,
   out: Path,
 ) -> job.Report {
-  var report: job.Report? = none, encoded = List<u8>()
+  var report: job.Report? = none
   io.save_with(out, add => {
     add(pbm.header(plan.roll.width, plan.roll.length))
-    report = job.print_roll(plan, design, clogged, row => {
-      pbm.encode_row(row, plan.roll.width, edit encoded)
-      add(encoded)
-    })
+    row_size = dots.bytes_for(plan.roll.width)
+    report = job.print_roll(plan, design, clogged, row => add(row[..row_size]))
   })
 
   report else panic("a save that succeeds has run its closure")

@@ -1,12 +1,22 @@
 // One repeat of the wallpaper's design, which tiles the roll from its first row and its left edge.
+import ./dots
 
 pub type Extent = Size where it >= 1
 
-// Each row starts a new word, and has its leftmost dot in bit 0. The bits after its last dot are 0.
-pub type Pattern { pub readonly width: Extent, pub readonly height: Extent, words: List<u64> }
+// Each row starts a new byte, so these are the bytes of a P4 file.
+pub type Pattern { pub readonly width: Extent, pub readonly height: Extent, rows: List<u8> }
 
-// The words that hold a row of this many dots.
-pub fn words_for(dots: Size) -> Size { dots.ceil_div(64) }
+// Takes the rows of a P4 file, whose padding may be anything.
+pub fn Pattern.new(width: Extent, height: Extent, take rows: List<u8>) -> Pattern {
+  row_size = dots.bytes_for(width)
+  if rows.size != height * row_size { panic("the rows don't fit the pattern's size") }
+  var trimmed = rows
+  if width % 8 != 0 {
+    for row in 0..height { dots.trim(edit trimmed.chunk(row, row_size), width) }
+  }
+
+  Pattern { width, height, rows: trimmed }
+}
 
 // Asks about each position in turn, a row at a time.
 pub fn Pattern.draw<E>(
@@ -14,69 +24,27 @@ pub fn Pattern.draw<E>(
   height: Extent,
   has_dot: fn(Size, Size) -> Bool fails E,
 ) -> Pattern fails E {
-  var words = List<u64>()
+  var rows = List<u8>()
   for row in 0..height {
-    for start in 0..width by 64 {
-      var word = u64(0)
-      for bit in 0..min(64, width - start) { word |= u64(Int(has_dot(start + bit, row))) << bit }
-      words.push(word)
+    for start in 0..width by 8 {
+      var byte = u8(0)
+      for bit in 0..min(8, width - start) {
+        byte |= u8(Int(has_dot(start + bit, row))) << (7 - bit)
+      }
+
+      rows.push(byte)
     }
   }
 
-  Pattern { width, height, words }
+  Pattern { width, height, rows }
 }
 
 // One repeat of what belongs in a row of the roll. The design goes on before row 0 too.
-pub fn Pattern.row(self, row: Int) -> [u64] {
-  @words.chunk(row.floor_mod(@height), words_for(@width))
+pub fn Pattern.row(self, row: Int) -> [u8] {
+  @rows.chunk(row.floor_mod(@height), dots.bytes_for(@width))
 }
 
-// Repeats a design's rows across a roll, and reuses its memory for each.
-pub type Tiler { wrapped: List<u64> = [], tiled: List<u64> = [] }
-
-pub fn Tiler.new() -> Tiler { Tiler {} }
-
-pub fn Tiler.tile(edit self, design: Pattern, row: Int, width: Extent) -> edit [u64] {
-  period = min(design.width, width)
-  wrap_around(design.row(row), period, edit @wrapped)
-  tile(@wrapped, period, width, edit @tiled)
-  @tiled[..]
+// Fills a padded row with all that belongs in it.
+pub fn Pattern.tile(self, row: Int, width: Extent, edit tiled: [u8]) {
+  dots.tile(@row(row), @width, width, edit tiled)
 }
-
-// Copies the first `period` dots, and repeats them for at least 64 more. A word can then be read
-// from anywhere in the period.
-fn wrap_around(dots: [u64], period: Extent, edit wrapped: List<u64>) {
-  wrapped.clear()
-  wrapped.extend(dots[..words_for(period)])
-  trim_last_word(edit wrapped, period)
-  wrapped.grow_by(2, 0)
-
-  // A short period doubles until it fills a word, which is then added once more.
-  var filled = period
-  while filled < period + 64 {
-    start = wrapped[0]
-    wrapped[filled / 64] |= start <<% (filled % 64)
-    wrapped[filled / 64 + 1] |= start >> 1 >> (63 - filled % 64)
-    filled += min(filled, 64)
-  }
-}
-
-fn tile(wrapped: [u64], period: Extent, width: Extent, edit row: List<u64>) {
-  row.grow_to(words_for(width), 0)
-  step = 64 % period
-  var at: Size = 0
-  for edit word in row {
-    // Shifting twice gives 0 when `at` starts a word, where one shift would have to be by 64.
-    word = (wrapped[at / 64] >> (at % 64)) | (wrapped[at / 64 + 1] <<% 1 <<% (63 - at % 64))
-    at = if at + step >= period { at + step - period } else { at + step }
-  }
-
-  trim_last_word(edit row, width)
-}
-
-// Clears the bits after the last of this many dots.
-fn trim_last_word(edit words: [u64], dots: Size) {
-  if dots % 64 != 0 { words[dots / 64] &= (u64(1) << (dots % 64)) - 1 }
-}
-
-pub simd fn count_dots(words: [u64]) -> Int { words.sum(word => word.count_ones()) }

@@ -35,15 +35,6 @@ pub fn decode(input: [u8]) -> Pattern fails Damage {
 // The start of a P4 file, which its rows then follow.
 pub fn header(width: Extent, height: Extent) -> Text { "P4\n{width} {height}\n" }
 
-// Replaces `output` with one row of a P4 file. The dots are laid out as a Pattern's row is.
-pub fn encode_row(dots: [u64], width: Extent, edit output: List<u8>) {
-  require dots.size == pattern.words_for(width)
-
-  output.clear()
-  for word in dots { output.put_be64(word.reverse_bits()) }
-  output.truncate(width.ceil_div(8))
-}
-
 fn decode_digits(body: [u8], width: Extent, height: Extent) -> Pattern fails Damage {
   var at: Size = 0
   picture = Pattern.draw(width, height, (_, _) => {
@@ -62,7 +53,7 @@ fn decode_bits(body: [u8], width: Extent, height: Extent) -> Pattern fails Damag
   row_size = width.ceil_div(8)
   if body.size / row_size < height { fail :too_short }
   if body.skip(row_size * height, blanks) < body.size { fail :too_long }
-  Pattern.draw(width, height, (x, row) => (body[row * row_size + x / 8] >> (7 - x % 8)) & 1 == 1)
+  Pattern(width, height, copy body[..row_size * height])
 }
 
 fn read_extent(input: [u8], edit at: Size) -> Extent fails Damage {

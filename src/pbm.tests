@@ -1,34 +1,31 @@
 import ./model { Noise }
 
-fn rows_of(input: [u8]) -> List<List<u64>> {
+fn rows_of(input: [u8]) -> List<List<u8>> {
   picture = decode(input)
   List.filled_by(picture.height, row => copy picture.row(row))
 }
 
 test "both kinds of file, worked by hand" {
-  expect rows_of("P1\n3 2\n1 1 0\n0 0 1\n") == [[0b011], [0b100]]
-  expect rows_of("P1 # a comment\r3#another\n2#and one more\n110 # here too\n001") == [[3], [4]]
-  expect rows_of(concat(["P4 3 2\n", [0b1101_1111, 0b0010_0000]])) == [[3], [4]]
+  expect rows_of("P1\n3 2\n1 1 0\n0 0 1\n") == [[0xc0], [0x20]]
+  expect rows_of("P1 # a comment\r3#another\n2#and one more\n110 # here too\n001")
+    == [[0xc0], [0x20]]
+  expect rows_of(concat(["P4 3 2\n", [0b1101_1111, 0b0010_0000]])) == [[0xc0], [0x20]]
 }
 
 test "bits that look like a blank or a comment are still dots" {
-  expect rows_of("P4 8 3\n\n# ") == [[0b0101_0000], [0b1100_0100], [0b0000_0100]]
+  expect rows_of("P4 8 3\n\n# ") == [[0x0a], [0x23], [0x20]]
 }
 
 test "a row can take several words, and repeats down the roll" {
   picture = decode("P1 65 2\n1{"0".repeat(63)}1\n{"1".repeat(65)}")
-  expect picture.row(each(0, 2, 1000)) == [1, 1]
-  expect picture.row(1001) == [u64.max_value(), 1]
+  expect picture.row(each(0, 2, 1000)) == [0x80, 0, 0, 0, 0, 0, 0, 0, 0x80]
+  expect picture.row(1001) == [0xff, 0xff, 0xff, 0xff, 0xff, 0xff, 0xff, 0xff, 0x80]
 }
 
 test "what's written reads back the same" (noise: Noise) {
   picture = noise.pattern()
-  var file = copy header(picture.width, picture.height).bytes, encoded = List<u8>()
-  for row in 0..picture.height {
-    encode_row(picture.row(row), picture.width, edit encoded)
-    file.extend(encoded)
-  }
-
+  var file = copy header(picture.width, picture.height).bytes
+  for row in 0..picture.height { file.extend(picture.row(row)) }
   expect decode(file) == picture
 }
 

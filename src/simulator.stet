@@ -4,8 +4,9 @@
 // It counts the mistakes that would spoil a roll, and panics on an order that no printer could
 // obey.
 import ./device { Printer, Sweep }
+import ./dots
 import ./head { Column, Direction, Nozzle, NozzleSet, Roll }
-import ./pattern { Pattern, Tiler }
+import ./pattern { Pattern }
 
 const rows_under_head = head.span + 1
 
@@ -25,14 +26,14 @@ pub type Simulator {
   unloaded: Size = 0,  // The rows before this one are gone.
 
   // A ring of rows with a bit for each dot.
-  paper: List<u64>,
-  tiler: Tiler = Tiler(),
+  paper: List<u8>,
+  drops: List<u8>,  // This is only kept so that each nozzle can reuse its memory.
   pub readonly mishaps: Mishaps = Mishaps {},
 }
 
 pub fn Simulator.new(roll: Roll, dead: NozzleSet, design: Frozen<Pattern>) -> Simulator {
-  paper = List.filled(rows_under_head * pattern.words_for(roll.width), u64(0))
-  Simulator { roll, dead, design, paper }
+  drops = dots.blank_row(roll.width)
+  Simulator { roll, dead, design, paper: List.filled(rows_under_head * drops.size, u8(0)), drops }
 }
 
 pub Simulator is Printer {
@@ -47,12 +48,12 @@ pub Simulator is Printer {
   fn feed(edit self, rows: Size) { @fed += rows }
 }
 
-// Hands over the rows that the head has left behind, in order, and forgets them. They're laid out
-// as a Pattern's rows are. Call it between a feed and the next sweep.
-pub fn Simulator.unload<E>(edit self, take_row: fn([u64]) fails E) fails E {
+// Hands over the rows that the head has left behind, in order, and forgets them. They're padded to
+// whole words. Call it between a feed and the next sweep.
+pub fn Simulator.unload<E>(edit self, take_row: fn([u8]) fails E) fails E {
   while @unloaded < @finished_rows() {
     start = @row_start(@unloaded)
-    edit row = @paper[start..start + pattern.words_for(@roll.width)]
+    edit row = @paper[start..start + @drops.size]
     take_row(row)
     row.fill(0)
     @unloaded += 1
@@ -61,9 +62,7 @@ pub fn Simulator.unload<E>(edit self, take_row: fn([u64]) fails E) fails E {
 
 fn Simulator.finished_rows(self) -> Int { min(@fed - head.span, @roll.length) }
 
-fn Simulator.row_start(self, row: Size) -> Size {
-  row % rows_under_head * pattern.words_for(@roll.width)
-}
+fn Simulator.row_start(self, row: Size) -> Size { row % rows_under_head * @drops.size }
 
 // How far to the right of their place in the design a column's dots land.
 fn drift(width: head.Width, orders: Sweep, column: Column) -> Int {
@@ -77,21 +76,21 @@ fn Simulator.fire(edit self, nozzle: Nozzle, orders: Sweep) {
   row = @fed - head.span + nozzle * head.pitch
   start = @row_start(max(row, 0))
   shift = drift(width, orders, nozzle % head.column_count)
-  dots = @tiler.tile(@design, orders.first_row + nozzle * head.pitch, width)
-  edit ink = @paper[start..start + dots.size]
+  @design.tile(orders.first_row + nozzle * head.pitch, width, edit @drops)
+  edit ink = @paper[start..start + @drops.size]
   if @dead.has(nozzle) {
-    @mishaps.misfired += dots.sum(word => (word & turns).count_ones())
+    @mishaps.misfired += dots.count_in(@drops, turns)
   } else if not (0 <= row < @roll.length) {
-    @mishaps.spilled += dots.sum(word => (word & turns).count_ones())
+    @mishaps.spilled += dots.count_in(@drops, turns)
   } else if shift == 0 {
-    @mishaps.doubled += land(dots, turns, edit ink)
+    dots.keep(edit @drops, turns)
+    @mishaps.doubled += land(@drops, edit ink)
   } else {
     for x in 0..width {
-      if ((dots[x / 64] & turns) >> (x % 64)) & 1 == 0 { continue }
-      at = x + shift
-      if 0 <= at < width {
-        @mishaps.doubled += Int((ink[at / 64] >> (at % 64)) & 1)
-        ink[at / 64] |= u64(1) << (at % 64)
+      if not (dots.has(@drops, x) and head.has_turn(turns, x)) { continue }
+      if 0 <= x + shift < width {
+        if dots.has(ink, x + shift) { @mishaps.doubled += 1 }
+        dots.add(edit ink, x + shift)
       } else {
         @mishaps.spilled += 1
       }
@@ -100,13 +99,13 @@ fn Simulator.fire(edit self, nozzle: Nozzle, orders: Sweep) {
 }
 
 // Returns the number of drops that landed on ink.
-simd fn land(dots: [u64], turns: head.Turns, edit ink: [u64]) -> Int {
-  require ink.size == dots.size
+simd fn land(drops: [u8], edit ink: [u8]) -> Int {
+  require ink.size == drops.size
 
   var doubled = 0
-  for i, word in dots {
-    doubled += (ink[i] & word & turns).count_ones()
-    ink[i] |= word & turns
+  for at in 0..drops.size by 8 {
+    doubled += (ink.load_le64(at) & drops.load_le64(at)).count_ones()
+    ink.store_le64(at, ink.load_le64(at) | drops.load_le64(at))
   }
 
   doubled

@@ -66,11 +66,11 @@ fn compare(roll: Roll, dead: NozzleSet, feeds: [Feed], seed: u8) -> Outcome {
       Printer.feed(rows)
     }
 
-    simulator.unload(words => {
-      for i, word in words {
-        if word == 0 { continue }
-        for bit in 0..64 {
-          if (word >> bit) & 1 == 1 { inked.push((row, i * 64 + bit)) }
+    simulator.unload(bytes => {
+      for i, byte in bytes {
+        if byte == 0 { continue }
+        for bit in 0..8 {
+          if (byte >> (7 - bit)) & 1 == 1 { inked.push((row, i * 8 + bit)) }
         }
       }
 

@@ -1,0 +1,76 @@
+// A row of dots, laid out as in a P4 file: a bit for each, highest first. The bits after its last
+// dot are 0.
+import ./head { Turns }
+
+pub fn bytes_for(dots: Size) -> Size { dots.ceil_div(8) }
+
+// A row of the roll is padded to whole words, so that it can be handled a word at a time.
+pub fn blank_row(width: Size) -> List<u8> { List.filled(width.ceil_div(64) * 8, u8(0)) }
+
+pub fn has(row: [u8], x: Size) -> Bool { (row[x / 8] >> (7 - x % 8)) & 1 == 1 }
+
+pub fn add(edit row: [u8], x: Size) { row[x / 8] |= u8(0x80) >> (x % 8) }
+
+// Clears the bits from this x on.
+pub inline fn trim(edit row: [u8], width: Size) {
+  if width % 8 != 0 { row[width / 8] &= ~(u8(0xff) >> (width % 8)) }
+  row[bytes_for(width)..].fill(0)
+}
+
+// The same positions, in the order in which `load_le64` gives a word of a row.
+fn word_mask(turns: Turns) -> u64 { turns.reverse_bits().swap_bytes() }
+
+// Counts the dots of a padded row that are in these turns.
+pub simd fn count_in(row: [u8], turns: Turns) -> Int {
+  mask = word_mask(turns)
+  var count = 0
+  for word in 0..row.size / 8 { count += (row.load_le64(word * 8) & mask).count_ones() }
+  count
+}
+
+// Clears the dots of a padded row that aren't in these turns.
+pub simd fn keep(edit row: [u8], turns: Turns) {
+  mask = word_mask(turns)
+  for word in 0..row.size / 8 { row.store_le64(word * 8, row.load_le64(word * 8) & mask) }
+}
+
+// Fills a padded row with copies of a repeat, up to `width` dots.
+pub fn tile(repeat: [u8], period: Size, width: Size, edit row: [u8]) {
+  require period > 0, repeat.size == bytes_for(period), row.size == width.ceil_div(64) * 8
+
+  size = min(repeat.size, row.size)
+  row[..size].copy_from(repeat[..size])
+  row[size..].fill(0)
+
+  // What's there is doubled until it's wide enough. After three doublings, it's whole bytes.
+  var filled = period
+  while filled < width {
+    if filled % 8 == 0 {
+      row.copy_items(0, filled / 8, min(filled / 8, row.size - filled / 8))
+    } else {
+      repeat_bits(edit row, filled)
+    }
+
+    filled *= 2
+  }
+
+  trim(edit row, width)
+}
+
+// Copies the first `filled` dots to the blank that follows them, as far as there's room.
+fn repeat_bits(edit row: [u8], filled: Size) {
+  require filled % 64 != 0
+
+  shift = filled % 64
+  start = filled / 64 * 8
+
+  // Going backward, the word that the copy starts in is read before it's changed.
+  for index in reverse 0..min(start + 8, row.size - start) / 8 {
+    word = row.load_be64(index * 8)
+    at = start + index * 8
+    row.store_be64(at, row.load_be64(at) | (word >> shift))
+    if at + 8 < row.size {
+      row.store_be64(at + 8, row.load_be64(at + 8) | (word <<% (64 - shift)))
+    }
+  }
+}

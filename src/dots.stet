@@ -17,6 +17,17 @@ pub inline fn trim(edit row: [u8], width: Size) {
   row[bytes_for(width)..].fill(0)
 }
 
+// Counts the dots to the left of x.
+pub simd fn count_before(row: [u8], x: Size) -> Int {
+  require bytes_for(x) <= row.size
+
+  var count = 0
+  for word in 0..x / 64 { count += row.load_le64(word * 8).count_ones() }
+  for byte in row[x / 64 * 8..x / 8] { count += byte.count_ones() }
+  if x % 8 != 0 { count += (row[x / 8] >> (8 - x % 8)).count_ones() }
+  count
+}
+
 // The same positions, in the order in which `load_le64` gives a word of a row.
 fn word_mask(turns: Turns) -> u64 { turns.reverse_bits().swap_bytes() }
 

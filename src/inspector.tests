@@ -4,25 +4,26 @@ type TestWidth = Int where 1 <= it <= 700
 
 // Inspects three rows of the design, in which each of `flips` has gained or lost its ink.
 fn matches_plain_count(noise: Noise, width: TestWidth, flips: [(Int, Int)]) -> Bool {
-  design = noise.pattern()
-  var inspector = Inspector(Roll { width, length: 3 }, design), plain = Findings { rows: 3 }
+  design = Frozen.of(noise.pattern())
+  roll = Roll { width, length: 3 }
+  var paper = Paper(roll, design), plain = Findings { rows: 3 }
   for row in 0..3 {
-    var inked = dots.blank_row(width)
+    is_whole = flips.all(flip => flip.0 != row) and paper.try_print(row, head.every_turn)
     for x in 0..width {
       is_wanted = noise.has_dot(x, row)
       is_flipped = flips.has((row, x))
       if is_wanted { plain.wanted += 1 }
-      if is_wanted != is_flipped { dots.add(edit inked, x) }
+      if is_wanted != is_flipped and not is_whole { _ = paper.add_drop(row, x) }
       if is_flipped {
         if is_wanted { plain.missing += 1 } else { plain.stray += 1 }
         if plain.first_flaw is none { plain.first_flaw = Position { row, x } }
       }
     }
-
-    inspector.check_next_row(inked)
   }
 
-  inspector.findings == plain
+  var inspector = Inspector(roll, design)
+  inspector.check_next_band(paper)
+  inspector.findings() == plain
 }
 
 test "a good roll has no flaws, whatever the design's width" {

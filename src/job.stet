@@ -3,19 +3,20 @@ import ./device { Printer }
 import ./driver { Driver }
 import ./head { NozzleSet, Roll }
 import ./inspector { Findings, Inspector }
+import ./paper { Paper }
 import ./pattern { Pattern }
 import ./plan { Plan }
 import ./simulator { Mishaps, Simulator }
 
 pub data Report { roll: Roll, passes: Int, findings: Findings, mishaps: Mishaps }
 
-// `clogged` nozzles are dead too, but only the printer knows it. Each row goes to `take_row` as it
-// leaves the head, and is then forgotten.
+// `clogged` nozzles are dead too, but only the printer knows it. `take_band` sees the paper as each
+// band of it is finished, and the band is then forgotten.
 pub fn print_roll<E>(
   plan: Plan,
   design: Frozen<Pattern>,
   clogged: NozzleSet,
-  take_row: fn([u8]) fails E,
+  take_band: fn(Paper) fails E,
 ) -> Report fails E {
   // A dead nozzle is never fired, in any pass.
   tested claim before Printer.sweep(orders) { driver.spares(orders, plan.dead) }
@@ -27,14 +28,15 @@ pub fn print_roll<E>(
   while not head_driver.is_done() {
     with Printer = edit printer { head_driver.print_pass() }
     passes += 1
-    printer.unload(row => {
-      inspection.check_next_row(row)
-      take_row(row)
+    printer.unload(paper => {
+      inspection.check_next_band(paper)
+      take_band(paper)
     })
   }
 
-  if inspection.findings.rows != roll.length { panic("the driver left paper under the head") }
-  Report { roll, passes, findings: inspection.findings, mishaps: printer.mishaps }
+  findings = inspection.findings()
+  if findings.rows != roll.length { panic("the driver left paper under the head") }
+  Report { roll, passes, findings, mishaps: printer.mishaps }
 }
 
 pub fn Report.is_perfect(self) -> Bool {

@@ -1,18 +1,45 @@
-import ./model { Noise }
+import ./model { Noise, PlainPrinter }
+import ./weave
 
 type TestWidth = Int where 1 <= it <= 300
 type TestLength = Int where 1 <= it <= 70
 
-fn is_printed_perfectly(noise: Noise, roll: Roll, dead: NozzleSet) -> Bool {
-  var inked = List<(Int, Int)>(), row = 0
-  report = print_roll(Plan(roll, dead), Frozen.of(noise.pattern()), NozzleSet {}, bytes => {
-    for x in 0..roll.width {
-      if (bytes[x / 8] >> (7 - x % 8)) & 1 == 1 { inked.push((row, x)) }
-    }
-
-    row += 1
+// The report, and each (row, x) that has ink.
+fn print(noise: Noise, plan: Plan, clogged: NozzleSet) -> (Report, List<(Int, Int)>) {
+  var picture = List<u8>()
+  report = print_roll(plan, Frozen.of(noise.pattern()), clogged, paper => {
+    paper.draw_band(rows => picture.extend(rows))
   })
 
+  (report, model.dots_in(picture, plan.roll))
+}
+
+// The same, worked out from each drop that the plain printer follows.
+fn plain_print(noise: Noise, plan: Plan, clogged: NozzleSet) -> (Report, List<(Int, Int)>) {
+  roll = plan.roll
+  var head_driver = Driver(plan), printer = PlainPrinter { width: roll.width, design: noise }
+  with Printer = edit printer {
+    while not head_driver.is_done() { head_driver.print_pass() }
+  }
+
+  var inked = List<(Int, Int)>(), lost = List<(Int, Int)>()
+  for drop in printer.drops {
+    if clogged.has(drop.nozzle) {
+      lost.push((drop.row, drop.x))
+    } else {
+      inked.push((drop.row, drop.x))
+    }
+  }
+
+  first_flaw = lost.min().map(((row, x)) => inspector.Position { row, x })
+  wanted = noise.dots(roll).size
+  findings = Findings { rows: roll.length, wanted, missing: lost.size, first_flaw }
+  passes = weave.pass_count(roll.length)
+  (Report { roll, passes, findings, mishaps: Mishaps { misfired: lost.size } }, inked.sorted())
+}
+
+fn is_printed_perfectly(noise: Noise, roll: Roll, dead: NozzleSet) -> Bool {
+  (report, inked) = print(noise, Plan(roll, dead), NozzleSet {})
   inked == noise.dots(roll) and report.findings.wanted == inked.size and report.is_perfect()
 }
 
@@ -21,9 +48,26 @@ test "the paper has the design on it" (noise: Noise, width: TestWidth, length: T
   expect is_printed_perfectly(noise, Roll { width, length }, dead)
 }
 
-test "a roll that goes round the printer's ring of rows twice" {
-  noise = Noise { width: 37, height: 41, seed: 5 }
-  expect is_printed_perfectly(noise, Roll { width: 70, length: 2600 }, model.set_of([0, 63, 251]))
+test "a roll of several bands, with a small repeat or a full-width one" {
+  noise = Noise { width: each(7, 20), height: 41, seed: 5 }
+  expect is_printed_perfectly(noise, Roll { width: 20, length: 5100 }, model.set_of([0, 63, 251]))
+}
+
+test "any clogs do what they would on the plain printer" (
+  noise: Noise,
+  width: TestWidth,
+  length: TestLength,
+  clogs: List<head.Nozzle>,
+) {
+  plan = Plan(Roll { width, length }, model.set_of([3, 17, 80]))
+  expect print(noise, plan, model.set_of(clogs)) == plain_print(noise, plan, model.set_of(clogs))
+}
+
+test "so do clogs on a roll that's longer than the head" {
+  noise = Noise { width: 9, height: 41, seed: 8 }
+  plan = Plan(Roll { width: 9, length: each(2519, 2520, 2521) }, model.set_of([3, 17, 80]))
+  clogged = model.set_of([0, 3, 143, 251])
+  expect print(noise, plan, clogged) == plain_print(noise, plan, clogged)
 }
 
 test "a clog that the driver doesn't know of leaves stripes, and the report says so" {

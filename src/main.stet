@@ -2,7 +2,6 @@
 import cli
 import io
 import system
-import ./dots
 import ./head { Length, NozzleSet, Roll, Width }
 import ./job
 import ./nozzle_list { NozzleList }
@@ -55,8 +54,7 @@ fn print_and_save(
   var report: job.Report? = none
   io.save_with(out, add => {
     add(pbm.header(plan.roll.width, plan.roll.length))
-    row_size = dots.bytes_for(plan.roll.width)
-    report = job.print_roll(plan, design, clogged, row => add(row[..row_size]))
+    report = job.print_roll(plan, design, clogged, paper => paper.draw_band(add))
   })
 
   report else panic("a save that succeeds has run its closure")

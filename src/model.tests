@@ -64,4 +64,19 @@ pub fn Noise.dots(self, roll: Roll) -> List<(Int, Int)> {
   dots
 }
 
+// Every (row, x) that has a dot in the rows of a P4 file, in order. One in a row's padding counts.
+pub fn dots_in(picture: [u8], roll: Roll) -> List<(Int, Int)> {
+  row_size = (roll.width + 7) / 8
+  if picture.size != row_size * roll.length { panic("the picture isn't the size of the roll") }
+  var dots = List<(Int, Int)>()
+  for i, byte in picture {
+    if byte == 0 { continue }
+    for bit in 0..8 {
+      if (byte >> (7 - bit)) & 1 == 1 { dots.push((i / row_size, i % row_size * 8 + bit)) }
+    }
+  }
+
+  dots
+}
+
 pub fn set_of(nozzles: [Int]) -> NozzleSet { NozzleSet.where_true(nozzle => nozzles.has(nozzle)) }

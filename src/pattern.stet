@@ -1,5 +1,6 @@
 // One repeat of the wallpaper's design, which tiles the roll from its first row and its left edge.
 import ./dots
+import ./head
 
 pub type Extent = Size where it >= 1
 
@@ -42,6 +43,29 @@ pub fn Pattern.draw<E>(
 // One repeat of what belongs in a row of the roll. The design goes on before row 0 too.
 pub fn Pattern.row(self, row: Int) -> [u8] {
   @rows.chunk(row.floor_mod(@height), dots.bytes_for(@width))
+}
+
+// As many of the `count` rows from this one as come before the design starts again.
+pub fn Pattern.rows_from(self, row: Size, count: Size) -> [u8] {
+  first = row % @height
+  row_size = dots.bytes_for(@width)
+  @rows[first * row_size..min(first + count, @height) * row_size]
+}
+
+// The dots that belong on a whole roll.
+pub fn Pattern.count_on(self, roll: head.Roll) -> Int {
+  (across, dots_left) = (roll.width / @width, roll.width % @width)
+  (along, rows_left) = (roll.length / @height, roll.length % @height)
+  row_size = dots.bytes_for(@width)
+  var total = 0
+  for row in 0..min(@height, roll.length) {
+    repeat = @rows.chunk(row, row_size)
+    var in_row = dots.count_before(repeat, dots_left)
+    if across > 0 { in_row += across * dots.count_before(repeat, @width) }
+    total += in_row * (along + Int(row < rows_left))
+  }
+
+  total
 }
 
 // Fills a padded row with all that belongs in it.

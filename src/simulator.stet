@@ -1,14 +1,13 @@
 // A simulated printer. It knows the head's geometry, and nothing of the weave: ink lands wherever a
-// nozzle is when it fires. It holds only the rows that are under the head.
+// nozzle is when it fires. It holds only the rows that are near the head.
 //
 // It counts the mistakes that would spoil a roll, and panics on an order that no printer could
 // obey.
 import ./device { Printer, Sweep }
 import ./dots
 import ./head { Column, Direction, Nozzle, NozzleSet, Roll }
+import ./paper { Paper }
 import ./pattern { Pattern }
-
-const rows_under_head = head.span + 1
 
 // The drops that the finished paper can't show.
 pub data Mishaps {
@@ -19,50 +18,56 @@ pub data Mishaps {
 
 pub type Simulator {
   roll: Roll,
-  dead: NozzleSet,
+  dead: List<Nozzle>,
   design: Frozen<Pattern>,
   carriage_heading: Direction = :rightward,
-  fed: Size = 0,       // This is also the row that the last nozzle is over.
-  unloaded: Size = 0,  // The rows before this one are gone.
-
-  // A ring of rows with a bit for each dot.
-  paper: List<u8>,
-  drops: List<u8>,  // This is only kept so that each nozzle can reuse its memory.
+  fed: Size = 0,  // This is also the row that the last nozzle is over.
+  paper: Paper,
+  played: List<u8>,  // This is only kept so that each nozzle can reuse its memory.
   pub readonly mishaps: Mishaps = Mishaps {},
 }
 
 pub fn Simulator.new(roll: Roll, dead: NozzleSet, design: Frozen<Pattern>) -> Simulator {
-  drops = dots.blank_row(roll.width)
-  Simulator { roll, dead, design, paper: List.filled(rows_under_head * drops.size, u8(0)), drops }
+  played = dots.blank_row(roll.width)
+  Simulator { roll, dead: dead.list(), design, paper: Paper(roll, design), played }
 }
 
 pub Simulator is Printer {
   fn sweep(edit self, orders: Sweep) {
-    direction = orders.direction
-    if direction != @carriage_heading { panic("the carriage is already on that side") }
-    if @unloaded < @finished_rows() { panic("the finished rows haven't been unloaded") }
-    for nozzle in 0..head.nozzle_count { @fire(nozzle, orders) }
-    @carriage_heading = if direction is :rightward { :leftward } else { :rightward }
+    if orders.direction != @carriage_heading { panic("the carriage is already on that side") }
+    if @has_finished_band() { panic("the finished rows haven't been unloaded") }
+    if @dead.all(nozzle => orders.turns[nozzle] == 0) {
+      @fire_all(orders)
+    } else {
+      var obeyed = orders
+      for nozzle in copy @dead {
+        @mishaps.misfired += @count_drops(orders, nozzle)
+        obeyed.turns[nozzle] = 0
+      }
+
+      @fire_all(obeyed)
+    }
+
+    @carriage_heading = if orders.direction is :rightward { :leftward } else { :rightward }
   }
 
   fn feed(edit self, rows: Size) { @fed += rows }
 }
 
-// Hands over the rows that the head has left behind, in order, and forgets them. They're padded to
-// whole words. Call it between a feed and the next sweep.
-pub fn Simulator.unload<E>(edit self, take_row: fn([u8]) fails E) fails E {
-  while @unloaded < @finished_rows() {
-    start = @row_start(@unloaded)
-    edit row = @paper[start..start + @drops.size]
-    take_row(row)
-    row.fill(0)
-    @unloaded += 1
+// Shows the paper to `take_band` for each band that the head has left behind, in order, and forgets
+// the band. Call it between a feed and the next sweep.
+pub fn Simulator.unload<E>(edit self, take_band: fn(Paper) fails E) fails E {
+  while @has_finished_band() {
+    take_band(@paper)
+    @paper.cut_band()
   }
 }
 
-fn Simulator.finished_rows(self) -> Int { min(@fed - head.span, @roll.length) }
+fn Simulator.has_finished_band(self) -> Bool {
+  @paper.first_row < @paper.band_end() <= @row_under(0)
+}
 
-fn Simulator.row_start(self, row: Size) -> Size { row % rows_under_head * @drops.size }
+fn Simulator.row_under(self, nozzle: Nozzle) -> Int { @fed - head.span + nozzle * head.pitch }
 
 // How far to the right of their place in the design a column's dots land.
 fn drift(width: head.Width, orders: Sweep, column: Column) -> Int {
@@ -70,43 +75,49 @@ fn drift(width: head.Width, orders: Sweep, column: Column) -> Int {
   head.x_at(width, orders.direction, column, tick)
 }
 
-fn Simulator.fire(edit self, nozzle: Nozzle, orders: Sweep) {
-  width = @roll.width
+// Whether a column's dots land just where the design has them.
+fn Simulator.is_in_register(self, orders: Sweep, column: Column) -> Bool {
+  orders.first_row == @row_under(0) and drift(@roll.width, orders, column) == 0
+}
+
+fn Simulator.fire_all(edit self, orders: Sweep) {
+  is_over_paper = @row_under(0) >= 0 and @row_under(head.nozzle_count - 1) < @roll.length
+  is_in_register = every column in 0..head.column_count { @is_in_register(orders, column) }
+  if is_over_paper and is_in_register and @paper.try_print_all(@row_under(0), orders.turns) {
+    return
+  }
+
+  for nozzle, turns in orders.turns {
+    if turns != 0 { @fire(orders, nozzle) }
+  }
+}
+
+fn Simulator.fire(edit self, orders: Sweep, nozzle: Nozzle) {
+  row = @row_under(nozzle)
   turns = orders.turns[nozzle]
-  row = @fed - head.span + nozzle * head.pitch
-  start = @row_start(max(row, 0))
-  shift = drift(width, orders, nozzle % head.column_count)
-  @design.tile(orders.first_row + nozzle * head.pitch, width, edit @drops)
-  edit ink = @paper[start..start + @drops.size]
-  if @dead.has(nozzle) {
-    @mishaps.misfired += dots.count_in(@drops, turns)
-  } else if not (0 <= row < @roll.length) {
-    @mishaps.spilled += dots.count_in(@drops, turns)
-  } else if shift == 0 {
-    dots.keep(edit @drops, turns)
-    @mishaps.doubled += land(@drops, edit ink)
-  } else {
-    for x in 0..width {
-      if not (dots.has(@drops, x) and head.has_turn(turns, x)) { continue }
-      if 0 <= x + shift < width {
-        if dots.has(ink, x + shift) { @mishaps.doubled += 1 }
-        dots.add(edit ink, x + shift)
-      } else {
+  column = nozzle % head.column_count
+  if not (0 <= row < @roll.length) {
+    @mishaps.spilled += @count_drops(orders, nozzle)
+  } else if not (@is_in_register(orders, column) and @paper.try_print(row, turns)) {
+    shift = drift(@roll.width, orders, column)
+    @play(orders, nozzle)
+    for x in 0..@roll.width {
+      if not (dots.has(@played, x) and head.has_turn(turns, x)) { continue }
+      if not (0 <= x + shift < @roll.width) {
         @mishaps.spilled += 1
+      } else if @paper.add_drop(row, x + shift) {
+        @mishaps.doubled += 1
       }
     }
   }
 }
 
-// Returns the number of drops that landed on ink.
-simd fn land(drops: [u8], edit ink: [u8]) -> Int {
-  require ink.size == drops.size
+fn Simulator.play(edit self, orders: Sweep, nozzle: Nozzle) {
+  @design.tile(orders.first_row + nozzle * head.pitch, @roll.width, edit @played)
+}
 
-  var doubled = 0
-  for at in 0..drops.size by 8 {
-    doubled += (ink.load_le64(at) & drops.load_le64(at)).count_ones()
-    ink.store_le64(at, ink.load_le64(at) | drops.load_le64(at))
-  }
-
-  doubled
+fn Simulator.count_drops(edit self, orders: Sweep, nozzle: Nozzle) -> Int {
+  if orders.turns[nozzle] == 0 { return 0 }
+  @play(orders, nozzle)
+  dots.count_in(@played, orders.turns[nozzle])
 }

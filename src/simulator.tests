@@ -5,7 +5,7 @@ import ./model { Noise, PlainPrinter }
 import ./weave
 
 type TestWidth = Int where 1 <= it <= 600
-type TestLength = Int where 1 <= it <= 2000
+type TestLength = Int where 1 <= it <= 4000
 type Feed = Int where 0 <= it <= 1500
 
 // What a run leaves: each (row, x) that has ink, in order, and the other drops.
@@ -51,7 +51,7 @@ fn compare(roll: Roll, dead: NozzleSet, feeds: [Feed], seed: u8) -> Outcome {
   design = Frozen.of(noise.pattern())
   var simulator = Simulator(roll, dead, design)
   var plain = PlainPrinter { width: roll.width, design: noise }
-  var rng = random.new(seed), inked = List<(Int, Int)>(), row = 0
+  var rng = random.new(seed), picture = List<u8>()
   for pass in 0..=feeds.size {
     direction: Direction = if pass % 2 == 0 { :rightward } else { :leftward }
     orders = careless_orders(direction, plain.fed, edit rng)
@@ -66,20 +66,10 @@ fn compare(roll: Roll, dead: NozzleSet, feeds: [Feed], seed: u8) -> Outcome {
       Printer.feed(rows)
     }
 
-    simulator.unload(bytes => {
-      for i, byte in bytes {
-        if byte == 0 { continue }
-        for bit in 0..8 {
-          if (byte >> (7 - bit)) & 1 == 1 { inked.push((row, i * 8 + bit)) }
-        }
-      }
-
-      row += 1
-    })
+    simulator.unload(band => band.draw_band(bytes => picture.extend(bytes)))
   }
 
-  outcome = Outcome { inked, mishaps: simulator.mishaps }
-  expect row == roll.length
+  outcome = Outcome { inked: model.dots_in(picture, roll), mishaps: simulator.mishaps }
   expect outcome == expected_outcome(plain, roll, dead)
   outcome
 }
@@ -94,11 +84,42 @@ test "a careless driver gets what the plain printer gives" (
   _ = compare(Roll { width, length }, NozzleSet.where_true(nozzle => dead.has(nozzle)), feeds, seed)
 }
 
-test "every kind of mishap is counted, at the edges of a block and round the ring" {
-  roll = Roll { width: each(1, 64, 255, 256, 257), length: 3000 }
-  outcome = compare(roll, model.set_of([1, 126]), [1255, 0, 0, 1, 0, 0, 1256, 0, 0, 600], 7)
+test "every kind of mishap is counted, at the edges of a word and from band to band" {
+  roll = Roll { width: each(1, 64, 255, 256, 257), length: 5100 }
+  outcome = compare(roll, model.set_of([1, 126]), [1255, 0, 0, 1, 0, 0, 1256, 0, 0, 600, 662, 1], 7)
   expect outcome.inked.size > 0 and outcome.mishaps.doubled > 0
   expect outcome.mishaps.spilled > 0 and outcome.mishaps.misfired > 0
+}
+
+test "a sweep that's in register lands once, and is doubled if it's repeated" {
+  noise = Noise { width: 9, height: 11, seed: 9 }
+  roll = Roll { width: 70, length: 1300 }
+  repeated = each(0, 1, 250, 251)
+  var simulator = Simulator(roll, NozzleSet {}, Frozen.of(noise.pattern())), picture = List<u8>()
+  var plain = PlainPrinter { width: roll.width, design: noise }
+  for pass in 0..3 {
+    direction = weave.direction_of(pass)
+    delays: [head.Delay; 4] = if pass == 1 { [0, 11, 46, 57] } else { [57, 46, 11, 0] }
+    var orders = Sweep { direction, first_row: 2, delays, turns: [u64(0xff) << (8 * pass); 252] }
+    if pass == 1 { orders.turns[repeated] = 0xffff }
+    with Printer = edit plain {
+      feed_and_sweep(if pass == 0 { 1257 } else { 0 }, orders)
+    }
+
+    with Printer = edit simulator {
+      feed_and_sweep(if pass == 0 { 1257 } else { 0 }, orders)
+    }
+  }
+
+  with Printer = edit simulator { Printer.feed(1300) }
+  simulator.unload(band => band.draw_band(bytes => picture.extend(bytes)))
+  outcome = Outcome { inked: model.dots_in(picture, roll), mishaps: simulator.mishaps }
+  expect outcome == expected_outcome(plain, roll, NozzleSet {}) and outcome.mishaps.doubled > 0
+}
+
+fn feed_and_sweep(rows: Size, orders: Sweep) {
+  Printer.feed(rows)
+  Printer.sweep(orders)
 }
 
 fn obeys(direction: Direction, fed: Size = 0) -> Bool {
@@ -117,7 +138,7 @@ fn obeys(direction: Direction, fed: Size = 0) -> Bool {
 
 test "an impossible order panics" {
   sim.allow_panics(2)
-  expect obeys(:rightward, fed: 1255)
-  expect not obeys(:rightward, fed: 1256)
+  expect obeys(:rightward, fed: 1264)
+  expect not obeys(:rightward, fed: 1265)  // The whole roll has left the head.
   expect not obeys(:leftward)
 }

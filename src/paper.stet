@@ -1,0 +1,137 @@
+// The ink on the stretch of paper that's in the printer.
+//
+// Nearly all ink lands just where the design has it, so a row is held as one word: the positions,
+// modulo 64, at which it has the design's dots. A row that gets ink in any other way is *smudged*,
+// and is held dot by dot from then on. Either way, `draw_row` gives exactly what landed.
+import ./dots
+import ./head { Roll, Turns }
+import ./pattern { Pattern }
+
+// The paper leaves the printer this many rows at a time. It's a multiple of the pitch.
+pub const band_rows = 1260
+
+// The rows under the head are a pitch apart, so they're dealt into that many strands, where they
+// lie side by side. There's room for a band and a head's span.
+const band_words = band_rows / head.pitch
+const strand_words = band_words + head.nozzle_count - 1
+
+pub type Paper {
+  pub readonly roll: Roll,
+  design: Frozen<Pattern>,
+  pub readonly first_row: Size = 0,  // The rows before this one are gone.
+  strands: [[Turns; strand_words]; head.pitch] = [[0; strand_words]; head.pitch],
+  smudged: Map<Size, List<u8>> = Map(),
+}
+
+pub fn Paper.new(roll: Roll, design: Frozen<Pattern>) -> Paper { Paper { roll, design } }
+
+// Where the next band ends. The roll's last may be short.
+pub fn Paper.band_end(self) -> Int { min(@first_row + band_rows, @roll.length) }
+
+fn Paper.printed(self, row: Size) -> edit Turns {
+  held = row - @first_row
+  @strands[held % head.pitch][held / head.pitch]
+}
+
+// Gives a row its own dots of the design, at these positions. It returns false, and does nothing,
+// if they might land on ink.
+pub fn Paper.try_print(edit self, row: Size, turns: Turns) -> Bool {
+  if @printed(row) & turns != 0 or @smudged.has(row) { return false }
+  @printed(row) |= turns
+  true
+}
+
+// Does the same for each of the rows under a head, or for none of them.
+pub fn Paper.try_print_all(edit self, first_row: Size, turns: [Turns; head.nozzle_count]) -> Bool {
+  if not @smudged.is_empty() { return false }
+  held = first_row - @first_row
+  start = held / head.pitch
+  edit rows = @strands[held % head.pitch][start..start + head.nozzle_count]
+  has_overlap = toggle(edit rows, turns)
+  if has_overlap { _ = toggle(edit rows, turns) }
+  not has_overlap
+}
+
+// Returns whether it cleared any bit. With arrays, the loop would be unrolled and would spill.
+simd fn toggle(edit rows: [Turns], turns: [Turns]) -> Bool {
+  require rows.size == turns.size
+
+  var overlap = u64(0)
+  for i in 0..rows.size {
+    overlap |= rows[i] & turns[i]
+    rows[i] ^= turns[i]
+  }
+
+  overlap != 0
+}
+
+// Lands one drop anywhere, and returns whether there was ink there already.
+pub fn Paper.add_drop(edit self, row: Size, x: Size) -> Bool {
+  if not @smudged.has(row) {
+    var drawn = dots.blank_row(@roll.width)
+    @draw_row(row, edit drawn)
+    @smudged[row] = drawn
+  }
+
+  edit ink = @smudged.get(row) else panic("the row has just been smudged")
+  was_inked = dots.has(ink, x)
+  dots.add(edit ink, x)
+  was_inked
+}
+
+// If this is true, the row has all of its dots of the design, and no other ink.
+pub fn Paper.is_row_whole(self, row: Size) -> Bool {
+  @printed(row) == head.every_turn and not @smudged.has(row)
+}
+
+// If this is true, so is `is_row_whole` for each row of the next band.
+pub simd fn Paper.is_band_whole(self) -> Bool {
+  var common = head.every_turn
+  for strand in 0..head.pitch {
+    for i in 0..band_words { common &= @strands[strand][i] }
+  }
+
+  common == head.every_turn and @smudged.is_empty()
+}
+
+// Fills a padded row with the ink that's on a row of the paper.
+pub fn Paper.draw_row(self, row: Size, edit ink: [u8]) {
+  if @smudged.get(row) is some(drawn) {
+    ink.copy_from(drawn)
+  } else {
+    @design.tile(row, @roll.width, edit ink)
+    if @printed(row) != head.every_turn { dots.keep(edit ink, @printed(row)) }
+  }
+}
+
+// Passes on the next band's ink as the rows of a P4 file, one or more at a time.
+pub fn Paper.draw_band<E>(self, take_rows: fn([u8]) fails E) fails E {
+  row_size = dots.bytes_for(@roll.width)
+  var row = @first_row
+  if @design.width == @roll.width and @is_band_whole() {
+    while row < @band_end() {
+      rows = @design.rows_from(row, @band_end() - row)
+      take_rows(rows)
+      row += rows.size / row_size
+    }
+  } else {
+    var ink = dots.blank_row(@roll.width)
+    while row < @band_end() {
+      @draw_row(row, edit ink)
+      take_rows(ink[..row_size])
+      row += 1
+    }
+  }
+}
+
+// Forgets the next band, and makes room for as much blank paper.
+pub fn Paper.cut_band(edit self) {
+  for edit strand in @strands {
+    strand.copy_items(band_words, 0, strand_words - band_words)
+    strand[strand_words - band_words..].fill(0)
+  }
+
+  end = @band_end()
+  @smudged.retain((row, _) => row >= end)
+  @first_row = end
+}

@@ -71,7 +71,7 @@ test "so do clogs on a roll that's longer than the head" {
 }
 
 test "a clog that the driver doesn't know of leaves stripes, and the report says so" {
-  solid = Frozen.of(Pattern.draw(1, 1, (_, _) => true))
+  solid = Frozen.of(model.draw(1, 1, (_, _) => true))
   plan = Plan(Roll { width: 100, length: 127 }, NozzleSet {})
 
   // Nozzle 125 has every fourth dot of rows 0, 63 and 126, from x = 1.

@@ -37,10 +37,38 @@ const spoiled_exit_code: u8 = 1
 
 data Failure { problem: Problem, message: Text }
 
+// A file that's rewritten while it's being read is read again, up to this many times in all.
+const max_reads = 3
+
+fn decode(input: io.File, size: Size) -> Pattern {
+  var decoder = pbm.Decoder(size)
+  input.read_with(piece => decoder.add(piece))
+  decoder.finish()
+}
+
+fn read_pattern(path: Path) -> Pattern {
+  input = io.open(path)
+  if input.stat().kind is not :file { return decode(input, 0) }
+  for _ in 1..max_reads {
+    return input.fail_if_changed(() => decode(input, input.size())) catch io.Error {
+      reason: :changed | :busy,
+      ..,
+    } {
+      continue
+    }
+  }
+
+  input.fail_if_changed(() => decode(input, input.size()))
+}
+
 fn read_design(file: cli.File) -> Pattern fails Failure {
-  input = io.read(file.path()) catch e { fail Failure { problem: :bad_input, message: "{e}" } }
-  pbm.decode(input) catch damage {
-    fail Failure { problem: :bad_input, message: "\"{file.text()}\": {damage.message}" }
+  read_pattern(file.path()) catch e {
+    message = match e {
+      io.Error(reason) => "{reason}"
+      pbm.Damage(damage) => "\"{file.text()}\": {damage.message}"
+    }
+
+    fail Failure { problem: :bad_input, message }
   }
 }
 

@@ -3,7 +3,7 @@
 // code.
 import ./device { Printer, Sweep }
 import ./head { NozzleSet, Roll }
-import ./pattern { Pattern }
+import ./pattern { Extent, Pattern }
 
 pub data Drop { nozzle: Int, x: Int, row: Int }
 
@@ -38,6 +38,20 @@ pub PlainPrinter is Printer {
   fn feed(edit self, rows: Size) { @fed += rows }
 }
 
+// Makes a pattern by asking about each position in turn, a row at a time.
+pub fn draw<E>(width: Extent, height: Extent, has_dot: fn(Size, Size) -> Bool fails E) -> Pattern
+    fails E {
+  var rows = List<u8>()
+  for row in 0..height {
+    for x in 0..width {
+      if x % 8 == 0 { rows.push(0) }
+      if has_dot(x, row) { rows[rows.size - 1] |= u8(0x80) >> (x % 8) }
+    }
+  }
+
+  Pattern(width, height, rows)
+}
+
 // A design with no symmetry, in which about half the positions have a dot.
 pub data Noise { width: NoiseSize, height: NoiseSize, seed: u8 }
 pub type NoiseSize = Int where 1 <= it <= 300
@@ -48,9 +62,7 @@ pub fn Noise.has_dot(self, x: Int, row: Int) -> Bool {
   ((mixed ^ (mixed >> 29)) *% 0xbf58_476d_1ce4_e5b9) >> 63 == 1
 }
 
-pub fn Noise.pattern(self) -> Pattern {
-  Pattern.draw(@width, @height, (x, row) => @has_dot(x, row))
-}
+pub fn Noise.pattern(self) -> Pattern { draw(@width, @height, (x, row) => @has_dot(x, row)) }
 
 // Every (row, x) on the roll that should have a dot, in order.
 pub fn Noise.dots(self, roll: Roll) -> List<(Int, Int)> {

@@ -19,27 +19,6 @@ pub fn Pattern.new(width: Extent, height: Extent, take rows: List<u8>) -> Patter
   Pattern { width, height, rows: trimmed }
 }
 
-// Asks about each position in turn, a row at a time.
-pub fn Pattern.draw<E>(
-  width: Extent,
-  height: Extent,
-  has_dot: fn(Size, Size) -> Bool fails E,
-) -> Pattern fails E {
-  var rows = List<u8>()
-  for row in 0..height {
-    for start in 0..width by 8 {
-      var byte = u8(0)
-      for bit in 0..min(8, width - start) {
-        byte |= u8(Int(has_dot(start + bit, row))) << (7 - bit)
-      }
-
-      rows.push(byte)
-    }
-  }
-
-  Pattern { width, height, rows }
-}
-
 // One repeat of what belongs in a row of the roll. The design goes on before row 0 too.
 pub fn Pattern.row(self, row: Int) -> [u8] {
   @rows.chunk(row.floor_mod(@height), dots.bytes_for(@width))

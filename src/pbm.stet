@@ -3,6 +3,8 @@
 // A file starts with P1 or P4, a width and a height, with blanks or # comments between them. P1
 // then has a digit for each dot. P4 has one blank and then a bit for each, highest first, with each
 // row padded to a whole byte.
+import ./dots
+import ./packer { Packer }
 import ./pattern { Extent, Pattern }
 
 pub table Damage | message: Str {
@@ -14,63 +16,130 @@ pub table Damage | message: Str {
 }
 
 const blanks = ascii_set(" \t\r\n\u{b}\u{c}")
-const digits = ascii_set("0123456789")
 const line_ends = ascii_set("\r\n")
-
-pub fn decode(input: [u8]) -> Pattern fails Damage {
-  is_plain = input.starts_with("P1")
-  if not is_plain and not input.starts_with("P4") { fail :not_pbm }
-  var at: Size = 2
-  width = read_extent(input, edit at)
-  height = read_extent(input, edit at)
-
-  // A comment may come before the blank that ends the header.
-  at = skip_comment(input, at)
-  separator = input.get(at) else fail :too_short
-  if not blanks.has(separator) { fail :bad_size }
-  body = input[at + 1..]
-  if is_plain { decode_digits(body, width, height) } else { decode_bits(body, width, height) }
-}
 
 // The start of a P4 file, which its rows then follow.
 pub fn header(width: Extent, height: Extent) -> Text { "P4\n{width} {height}\n" }
 
-fn decode_digits(body: [u8], width: Extent, height: Extent) -> Pattern fails Damage {
+// What a Decoder expects next.
+type Stage =
+  | letter
+  | kind
+  | width
+  | height(width: Extent)
+  | separator(width: Extent, height: Extent)
+  | digits(Packer)
+  | bits(Bits)
+
+// The rows of a P4 file, which are kept as they come.
+data Bits { width: Extent, height: Extent, bytes_left: Int, rows: List<u8> }
+
+// Reads a file a piece at a time, so that only its dots are ever held.
+pub type Decoder {
+  file_size: Size,
+  stage: Stage = :letter,
+  is_plain: Bool = false,
+  is_in_comment: Bool = false,
+  number: Size? = none,  // The digits so far of the width or the height.
+}
+
+// The file's size only says how much memory to set aside, so it can be 0 if it isn't known.
+pub fn Decoder.new(file_size: Size) -> Decoder { Decoder { file_size } }
+
+pub fn Decoder.add(edit self, piece: [u8]) fails Damage {
   var at: Size = 0
-  picture = Pattern.draw(width, height, (_, _) => {
-    at = skip_filler(body, at)
-    digit = body.get(at) else fail Damage.too_short
-    if digit is not '0' | '1' { fail Damage.bad_dot }
-    at += 1
-    digit == '1'
-  })
+  while at < piece.size {
+    if @is_in_comment {
+      at += piece[at..].find_in_or_end(line_ends)
+      @is_in_comment = at == piece.size
+    } else if edit @stage is :bits(bits) {
+      return bits.add(piece[at..])
+    } else if edit @stage is :digits(packer) {
+      at += add_digits(edit packer, piece[at..])
+      if at < piece.size {
+        if piece[at] != '#' {
+          fail if packer.is_full() { :too_long } else { :bad_dot }
+        }
 
-  if skip_filler(body, at) < body.size { fail :too_long }
-  picture
+        @is_in_comment = true
+      }
+    } else {
+      @add_header_byte(piece[at])
+      at += 1
+    }
+  }
 }
 
-fn decode_bits(body: [u8], width: Extent, height: Extent) -> Pattern fails Damage {
-  row_size = width.ceil_div(8)
-  if body.size / row_size < height { fail :too_short }
-  if body.skip(row_size * height, blanks) < body.size { fail :too_long }
-  Pattern(width, height, copy body[..row_size * height])
+pub fn Decoder.finish(take self) -> Pattern fails Damage {
+  match take @stage {
+    :letter | :kind => fail :not_pbm
+    :width => fail :bad_size
+    :height(_) => fail if (@number else 0) == 0 { :bad_size } else { :too_short }
+    :separator(_, _) => fail :too_short
+    :digits(packer) => packer.into_pattern() else fail :too_short
+    :bits(bits) => {
+      if bits.bytes_left > 0 { fail :too_short }
+      Pattern(bits.width, bits.height, take bits.rows)
+    }
+  }
 }
 
-fn read_extent(input: [u8], edit at: Size) -> Extent fails Damage {
-  start = skip_filler(input, at)
-  at = input.skip(start, digits)
-  number = input[start..at].parse_digits(10) else fail :bad_size
-  Extent.of(number) else fail :bad_size
+fn Decoder.add_header_byte(edit self, byte: u8) fails Damage {
+  if @stage is :letter {
+    if byte != 'P' { fail :not_pbm }
+    @stage = :kind
+  } else if @stage is :kind {
+    if byte is not '1' | '4' { fail :not_pbm }
+    @is_plain = byte == '1'
+    @stage = :width
+  } else if byte.is_digit() {
+    @number = Size.of((@number else 0) * 10 + Int(byte - '0')) else fail :bad_size
+  } else {
+    @end_number()
+    if byte == '#' {
+      @is_in_comment = true
+    } else if not blanks.has(byte) {
+      fail :bad_size
+    } else if @stage is :separator(width, height) {
+      @start_rows(width, height)
+    }
+  }
 }
 
-// Returns where the blanks and comments that start here end.
-fn skip_filler(input: [u8], start: Size) -> Size {
-  var at = input.skip(start, blanks)
-  while input.get(at) == '#' { at = input.skip(skip_comment(input, at), blanks) }
-  at
+fn Decoder.end_number(edit self) fails Damage {
+  number = @number.take() else return
+  extent = Extent.of(number) else fail :bad_size
+  @stage = if @stage is :height(width) { :separator(width, extent) } else { :height(extent) }
 }
 
-// Returns the end of the line if a comment starts here, and otherwise stays put.
-fn skip_comment(input: [u8], at: Size) -> Size {
-  if input.get(at) == '#' { at + input[at..].find_in_or_end(line_ends) } else { at }
+fn Decoder.start_rows(edit self, width: Extent, height: Extent) {
+  // A size that overflows is more than any file has, so it ends as :too_short.
+  size = dots.bytes_for(width).checked_mul(height) else Int.max_value()
+  var rows = List<u8>()
+  rows.reserve_exact(min(size, @file_size))
+  @stage = if @is_plain {
+    :digits(Packer(width, height, rows))
+  } else {
+    :bits(Bits { width, height, bytes_left: size, rows })
+  }
+}
+
+fn Bits.add(edit self, piece: [u8]) fails Damage {
+  size = min(piece.size, @bytes_left)
+  @rows.extend(piece[..size])
+  @bytes_left -= size
+  if piece.skip(size, blanks) < piece.size { fail :too_long }
+}
+
+// Reads digits and blanks up to the first other byte, and returns how many bytes that was.
+fn add_digits(edit packer: Packer, text: [u8]) -> Size fails Damage {
+  for at, byte in text {
+    if byte is '0' | '1' {
+      if not packer.add(u64(byte - '0'), 1) { fail :too_long }
+    } else if not blanks.has(byte) {
+      return at
+    }
+  }
+
+  text.size
 }

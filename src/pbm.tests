@@ -1,4 +1,21 @@
+import random
 import ./model { Noise }
+import ./plain_pbm
+
+type PieceSize = Int where 1 <= it <= 500
+type Outcome = picture(Pattern) | damaged(Damage)
+
+fn decode(input: [u8], piece_size: PieceSize = 500) -> Pattern fails Damage {
+  var decoder = Decoder(input.size)
+  for piece in input.chunks(piece_size) { decoder.add(piece) }
+  decoder.finish()
+}
+
+fn matches_plain_reader(input: [u8], piece_size: PieceSize) -> Bool {
+  fast = Outcome.picture(decode(input, piece_size)) catch damage { :damaged(damage) }
+  plain = Outcome.picture(plain_pbm.decode(input)) catch damage { :damaged(damage) }
+  fast == plain
+}
 
 fn rows_of(input: [u8]) -> List<List<u8>> {
   picture = decode(input)
@@ -43,9 +60,67 @@ test "a huge size in a small file takes no memory" {
   expect decode("{each("P1", "P4")} {1 << 56} {1 << 56} 1") fails :too_short
 }
 
-test "no damage causes a panic" (is_plain: Bool, position: u8, new_byte: u8?) {
+test "any damage is judged as the plain reader judges it" (
+  is_plain: Bool,
+  position: u8,
+  new_byte: u8?,
+  piece_size: PieceSize,
+) {
   var input = copy (if is_plain { "P1 #c\n3 2\n110 #d\n001\n" } else { "P4 #c\n9 2\nabcd" }).bytes
   index = Int(position) % input.size
   if new_byte is some(byte) { input[index] = byte } else { input.truncate(index) }
-  _ = decode(input) catch _ { return }
+  expect matches_plain_reader(input, piece_size)
+}
+
+test "odd headers are judged as the plain reader judges them" {
+  input = each(
+    "P13 1 101",
+    "P1 3 1#c\r101",
+    "P1 3 1#c",
+    "P1 3 0",
+    "P1 3",
+    "P1 3 ",
+    "P1 0#",
+    "P4 1 1#c\na",
+    "P4 1 1 a #c",
+    "P4 1 1 a\n",
+    "P1 1 1 1#c",
+    "P1 1 1 1x",
+    "P1 1 1 #c\nx",
+    "P1 +1 1 1",
+    "P1 {"0".repeat(30)}1 1 1",
+    "P1 {(1 << 56) + 1} 1 1",
+    "P1 1 {(1 << 56) + 1}",
+  )
+
+  expect matches_plain_reader(input, each(1, 3, 500))
+}
+
+// A P1 file with a gap between its dots, and a line break after every so many.
+fn plain_file(noise: Noise, gap: Str, line_break: Str, dots_per_line: Int) -> List<u8> {
+  var text = "P1 {noise.width} {noise.height}\n"
+  for i in 0..noise.width * noise.height {
+    text.add(if noise.has_dot(i % noise.width, i / noise.width) { "1" } else { "0" })
+    text.add(if (i + 1) % dots_per_line == 0 { line_break } else { gap })
+  }
+
+  text.into_bytes()
+}
+
+test "P1 files in any layout, and damaged anywhere" (width: model.NoiseSize, seed: u16) {
+  var rng = random.new(seed)
+  noise = Noise { width, height: 1 + rng.below(5), seed: u8.wrap(seed) }
+  gap = ["", "", " ", " ", "\t\u{b}\u{c}"][rng.below(5)]
+  line_break = ["\n", "\r\n", " \n", "# 01\n", " ".repeat(130)][rng.below(5)]
+  var input = plain_file(noise, gap, line_break, 1 + rng.below(200))
+  expect decode(input, 1 + rng.below(500)) == noise.pattern()
+  input[rng.below(input.size)] =
+    [u8('0'), ' ', '#', '2', '/', 8, 14, u8(rng.below(256))][rng.below(8)]
+  expect matches_plain_reader(input, 1 + rng.below(500))
+}
+
+const samples = embed "../patterns/"
+
+test "the sample patterns read as the plain reader reads them" {
+  for (_, file) in samples { expect decode(file) == plain_pbm.decode(file) }
 }

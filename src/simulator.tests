@@ -124,7 +124,7 @@ fn feed_and_sweep(rows: Size, orders: Sweep) {
 
 fn obeys(direction: Direction, fed: Size = 0) -> Bool {
   tasks.isolated(() => {
-    design = Frozen.of(Pattern.draw(1, 1, (_, _) => true))
+    design = Frozen.of(model.draw(1, 1, (_, _) => true))
     with Printer = Simulator(Roll { width: 10, length: 10 }, NozzleSet {}, design) {
       Printer.feed(fed)
       Printer.sweep(Sweep { direction, first_row: 0, delays: [0; 4], turns: [0; 252] })

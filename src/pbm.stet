@@ -3,6 +3,7 @@
 // A file starts with P1 or P4, a width and a height, with blanks or # comments between them. P1
 // then has a digit for each dot. P4 has one blank and then a bit for each, highest first, with each
 // row padded to a whole byte.
+import masks
 import ./dots
 import ./packer { Packer }
 import ./pattern { Extent, Pattern }
@@ -132,14 +133,48 @@ fn Bits.add(edit self, piece: [u8]) fails Damage {
 }
 
 // Reads digits and blanks up to the first other byte, and returns how many bytes that was.
-fn add_digits(edit packer: Packer, text: [u8]) -> Size fails Damage {
-  for at, byte in text {
+simd fn add_digits(edit packer: Packer, text: [u8]) -> Size fails Damage {
+  var at: Size = 0
+  while at + 64 <= text.size {
+    block = text[at..at + 64]
+    ones = masks.bitmask_x64(i => block[i] == '1')
+    gaps = masks.bitmask_x64(i => (block[i] | 1) != '1')
+    if gaps != masks.bitmask_x64(i => (block[i] == ' ') | (block[i] -% '\t' <= 4)) { break }
+    if not packer.add(close_gaps(ones, gaps), 64 - gaps.count_ones()) { fail :too_long }
+    at += 64
+  }
+
+  for i, byte in text[at..] {
     if byte is '0' | '1' {
       if not packer.add(u64(byte - '0'), 1) { fail :too_long }
     } else if not blanks.has(byte) {
-      return at
+      return at + i
     }
   }
 
   text.size
+}
+
+const even_bits: u64 = 0x5555_5555_5555_5555
+
+// Moves the bits down to fill the gaps, in which they have to be 0.
+inline fn close_gaps(bits: u64, gaps: u64) -> u64 {
+  // Files often have a blank after each digit.
+  if gaps == even_bits or gaps == ~even_bits { return pack_even_bits(bits >> Int(gaps & 1)) }
+  var closed = bits, left = gaps
+  while left != 0 {
+    below = ~left & (left - 1)
+    closed = (closed & below) | ((closed >> 1) & ~below)
+    left = masks.clear_first_set_bit(left) >> 1
+  }
+
+  closed
+}
+
+inline fn pack_even_bits(bits: u64) -> u64 {
+  pairs = (bits | (bits >> 1)) & 0x3333_3333_3333_3333
+  fours = (pairs | (pairs >> 2)) & 0x0f0f_0f0f_0f0f_0f0f
+  eights = (fours | (fours >> 4)) & 0x00ff_00ff_00ff_00ff
+  sixteens = (eights | (eights >> 8)) & 0x0000_ffff_0000_ffff
+  (sixteens | (sixteens >> 16)) & 0xffff_ffff
 }

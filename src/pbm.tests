@@ -119,6 +119,12 @@ test "P1 files in any layout, and damaged anywhere" (width: model.NoiseSize, see
   expect matches_plain_reader(input, 1 + rng.below(500))
 }
 
+test "a block of digits takes just the blanks that the plain reader takes" {
+  var input = copy "P1 127 1 {"1".repeat(128)}".bytes
+  input[40] = u8(each(0..256))
+  expect matches_plain_reader(input, 500)
+}
+
 const samples = embed "../patterns/"
 
 test "the sample patterns read as the plain reader reads them" {

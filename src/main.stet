@@ -1,4 +1,4 @@
-// The `wallpaper` command. This is the only module that touches files or prints.
+// The `wallpaper` command. Only this module and ./saving touch files or print.
 import cli
 import io
 import system
@@ -8,6 +8,7 @@ import ./nozzle_list { NozzleList }
 import ./pattern { Pattern }
 import ./pbm
 import ./plan { Plan }
+import ./saving
 
 // Prints a repeating pattern on a simulated wallpaper printer, and reports what landed.
 data Options {
@@ -80,7 +81,7 @@ fn print_and_save(
   out: Path,
 ) -> job.Report {
   var report: job.Report? = none
-  io.save_with(out, add => {
+  saving.save(out, pbm.file_size(plan.roll.width, plan.roll.length), add => {
     add(pbm.header(plan.roll.width, plan.roll.length))
     report = job.print_roll(plan, design, clogged, paper => paper.draw_band(add))
   })

@@ -96,10 +96,25 @@ test "a picture that can't be saved exits with 3" with scenarios {
   })
 }
 
+test "a file isn't replaced by a path that names it as a folder" with scenarios {
+  with_tool(() => {
+    write_file("roll.pbm", "an older picture")
+    expect run_command("{small_job} --out roll.pbm{each("/", "/.")}").exit_code == 3
+    expect read_file_bytes("roll.pbm") == concat(["an older picture"])
+  })
+}
+
 test "whatever fails, the picture is the old one or the new one" with scenarios {
   with_tool(() => {
     write_file("roll.pbm", "an older picture")
     check_all_or_nothing("{small_job} --out roll.pbm")
+  })
+}
+
+test "so is a picture of several blocks" with scenarios {
+  with_tool(() => {
+    write_file("roll.pbm", "an older picture")
+    check_all_or_nothing("steps.pbm --width 65536 --length 33 --out roll.pbm")
   })
 }
 

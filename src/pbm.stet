@@ -22,6 +22,11 @@ const line_ends = ascii_set("\r\n")
 // The start of a P4 file, which its rows then follow.
 pub fn header(width: Extent, height: Extent) -> Text { "P4\n{width} {height}\n" }
 
+// The bytes in a whole P4 file, or the largest Int if there are more than that.
+pub fn file_size(width: Extent, height: Extent) -> Int {
+  dots.bytes_for(width).saturating_mul(height).saturating_add(header(width, height).size)
+}
+
 // What a Decoder expects next.
 type Stage =
   | letter
@@ -37,7 +42,7 @@ data Bits { width: Extent, height: Extent, bytes_left: Int, rows: List<u8> }
 
 // Reads a file a piece at a time, so that only its dots are ever held.
 pub type Decoder {
-  file_size: Size,
+  input_size: Size,
   stage: Stage = :letter,
   is_plain: Bool = false,
   is_in_comment: Bool = false,
@@ -45,7 +50,7 @@ pub type Decoder {
 }
 
 // The file's size only says how much memory to set aside, so it can be 0 if it isn't known.
-pub fn Decoder.new(file_size: Size) -> Decoder { Decoder { file_size } }
+pub fn Decoder.new(input_size: Size) -> Decoder { Decoder { input_size } }
 
 pub fn Decoder.add(edit self, piece: [u8]) fails Damage {
   var at: Size = 0
@@ -115,9 +120,9 @@ fn Decoder.end_number(edit self) fails Damage {
 
 fn Decoder.start_rows(edit self, width: Extent, height: Extent) {
   // A size that overflows is more than any file has, so it ends as :too_short.
-  size = dots.bytes_for(width).checked_mul(height) else Int.max_value()
+  size = dots.bytes_for(width).saturating_mul(height)
   var rows = List<u8>()
-  rows.reserve_exact(min(size, @file_size))
+  rows.reserve_exact(min(size, @input_size))
   @stage = if @is_plain {
     :digits(Packer(width, height, rows))
   } else {

@@ -32,5 +32,19 @@ expect_text err 'row 40 has no healthy nozzle'
 expect_exit 2 "$PROGRAM" missing
 expect_text err 'no such file or folder'
 
+# A save keeps a file's mode, follows a link, and leaves nothing behind when it fails.
+mkdir saves
+echo old > saves/roll.pbm
+chmod 640 saves/roll.pbm
+expect_exit 0 "$PROGRAM" steps.pbm --length 3000 --out saves/roll.pbm
+test -n "$(find saves/roll.pbm -perm 640)"
+ln -s linked.pbm saves/link
+expect_exit 0 "$PROGRAM" steps.pbm --length 3000 --out saves/link
+test -L saves/link
+(ulimit -f 1000 && expect_exit 3 "$PROGRAM" steps.pbm --length 4000 --out saves/roll.pbm)
+cmp saves/roll.pbm saves/linked.pbm
+test "$(ls -A saves | wc -l)" -eq 3
+expect_exit 0 "$PROGRAM" steps.pbm --length 3000 --out /dev/null
+
 expect_exit 0 "$PROGRAM" --help
 expect_text out usage

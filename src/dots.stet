@@ -47,8 +47,12 @@ pub simd fn keep(edit row: [u8], turns: Turns) {
 
 // Fills a padded row with copies of a repeat, up to `width` dots.
 pub fn tile(repeat: [u8], period: Size, width: Size, edit row: [u8]) {
-  require period > 0, repeat.size == bytes_for(period), row.size == width.ceil_div(64) * 8
+  require period > 0,
+    width > 0,
+    repeat.size == bytes_for(period),
+    row.size == width.ceil_div(64) * 8
 
+  if width <= 64 { return row.store_be64(0, tile_word(repeat, period, width)) }
   size = min(repeat.size, row.size)
   row[..size].copy_from(repeat[..size])
   row[size..].fill(0)
@@ -66,6 +70,19 @@ pub fn tile(repeat: [u8], period: Size, width: Size, edit row: [u8]) {
   }
 
   trim(edit row, width)
+}
+
+// The same for a row of one word, whose first dot is its highest bit.
+fn tile_word(repeat: [u8], period: Size, width: Size) -> u64 {
+  require period > 0, 0 < width <= 64
+
+  var word = repeat.load_le64_padded().swap_bytes(), filled = period
+  while filled < width {
+    word |= word >> filled
+    filled *= 2
+  }
+
+  word & (u64.max_value() <<% (64 - width))
 }
 
 // Copies the first `filled` dots to the blank that follows them, as far as there's room.

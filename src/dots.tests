@@ -24,7 +24,7 @@ test "a repeat of any width tiles a row" (noise: Noise, width: TestWidth) {
 
 test "repeats and rows that end at the edges of a byte or a word" {
   noise = Noise { width: each(1, 7, 8, 9, 63, 64, 65, 127, 130), height: 1, seed: 6 }
-  expect tiles_like_the_plain_row(noise, each(1, 8, 63, 64, 65, 128, 129, 1100))
+  expect tiles_like_the_plain_row(noise, each(1, 8, 30, 63, 64, 65, 128, 129, 1100))
 }
 
 test "turns pick out the same dots as one at a time" (noise: Noise, width: TestWidth, turns: u64) {

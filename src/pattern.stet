@@ -21,7 +21,14 @@ pub fn Pattern.new(width: Extent, height: Extent, take rows: List<u8>) -> Patter
 
 // One repeat of what belongs in a row of the roll. The design goes on before row 0 too.
 pub fn Pattern.row(self, row: Int) -> [u8] {
-  @rows.chunk(row.floor_mod(@height), dots.bytes_for(@width))
+  // On many processors a narrow division is several times quicker.
+  index = if u32.of(row) is some(narrow) and u32.of(@height) is some(height) {
+    Int(narrow % height)
+  } else {
+    row.floor_mod(@height)
+  }
+
+  @rows.chunk(index, dots.bytes_for(@width))
 }
 
 // As many of the `count` rows from this one as come before the design starts again.

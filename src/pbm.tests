@@ -35,7 +35,7 @@ test "bits that look like a blank or a comment are still dots" {
 
 test "a row can take several words, and repeats down the roll" {
   picture = decode("P1 65 2\n1{"0".repeat(63)}1\n{"1".repeat(65)}")
-  expect picture.row(each(0, 2, 1000)) == [0x80, 0, 0, 0, 0, 0, 0, 0, 0x80]
+  expect picture.row(each(0, 2, 1000, -2, 1 << 40)) == [0x80, 0, 0, 0, 0, 0, 0, 0, 0x80]
   expect picture.row(1001) == [0xff, 0xff, 0xff, 0xff, 0xff, 0xff, 0xff, 0xff, 0x80]
 }
 

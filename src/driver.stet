@@ -1,6 +1,6 @@
 // Prints a roll, one pass at a time. Nothing that it holds depends on the roll's length.
 import ./device { Printer, Sweep }
-import ./head { Nozzle, NozzleSet }
+import ./head { Nozzle, NozzleSet, Turns }
 import ./plan as plans { Plan }
 import ./weave
 
@@ -11,6 +11,7 @@ pub type Driver {
   // These are kept from pass to pass, since the turns only change at the roll's ends.
   orders: Sweep,
 }
+  claim spares(@orders, @plan.dead)
 
 pub fn Driver.new(plan: Plan) -> Driver {
   orders = Sweep {
@@ -29,16 +30,13 @@ pub fn Driver.print_pass(edit self) {
   require not @is_done()
 
   // A dead nozzle is never fired.
-  tested claim before Printer.sweep(orders) { spares(orders, (old self).plan.dead) }
+  claim before Printer.sweep(orders) { spares(orders, (old self).plan.dead) }
 
   direction = weave.direction_of(@pass)
   @orders.direction = direction
   @orders.first_row = weave.row_under(@pass, 0)
   for column in 0..head.column_count { @orders.delays[column] = weave.delay(direction, column) }
-  if @is_near_an_end() {
-    for nozzle in 0..head.nozzle_count { @orders.turns[nozzle] = @turns_on_paper(nozzle) }
-  }
-
+  if @is_near_an_end() { @orders.turns = turns_on_paper(@plan, @pass) }
   Printer.sweep(@orders)
   Printer.feed(weave.advance)
   @pass += 1
@@ -56,6 +54,20 @@ fn Driver.is_near_an_end(self) -> Bool {
   first_row < weave.advance or first_row + head.span >= @plan.roll.length
 }
 
-fn Driver.turns_on_paper(self, nozzle: Nozzle) -> head.Turns {
-  if 0 <= weave.row_under(@pass, nozzle) < @plan.roll.length { @plan.turns[nozzle] } else { 0 }
+// A nozzle that's off the end of the roll has no turns.
+fn turns_on_paper(plan: Plan, pass: Size) -> [Turns; head.nozzle_count] {
+  claim every nozzle: Nozzle {
+    if plan.dead.has(nozzle) { result[nozzle] == 0 }
+  }
+
+  var turns = plan.turns
+  for nozzle in 0..head.nozzle_count {
+    invariant every other: Nozzle {
+      if plan.dead.has(other) { turns[other] == 0 }
+    }
+
+    if not (0 <= weave.row_under(pass, nozzle) < plan.roll.length) { turns[nozzle] = 0 }
+  }
+
+  turns
 }

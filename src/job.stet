@@ -19,7 +19,7 @@ pub fn print_roll<E>(
   take_band: fn(Paper) fails E,
 ) -> Report fails E {
   // A dead nozzle is never fired, in any pass.
-  tested claim before Printer.sweep(orders) { driver.spares(orders, plan.dead) }
+  claim before Printer.sweep(orders) { driver.spares(orders, plan.dead) }
 
   roll = plan.roll
   blocked = NozzleSet.where_true(nozzle => plan.dead.has(nozzle) or clogged.has(nozzle))

@@ -18,6 +18,9 @@ pub type Plan {
     has_healthy_nozzle(@dead, weave.team_for_row(row))
   }
   claim every nozzle in 0..head.nozzle_count { are_turns_of(@turns[nozzle], @dead, nozzle) }
+  claim every nozzle: Nozzle {
+    if @dead.has(nozzle) { @turns[nozzle] == 0 }
+  }
 
 spec fn are_turns_of(turns: Turns, dead: NozzleSet, nozzle: Nozzle) -> Bool {
   every x in 0..period {
@@ -52,11 +55,17 @@ pub fn Plan.new(roll: Roll, dead: NozzleSet) -> Plan fails UnprintableRow {
   }
 
   var turns = [u64(0); head.nozzle_count]
-  for nozzle in 0..head.nozzle_count {
-    turns[nozzle] = masks.bitmask_x64(x => owner(dead, weave.team_of(nozzle), x) == nozzle)
-  }
+  for nozzle in 0..head.nozzle_count { turns[nozzle] = turns_of(dead, nozzle) }
 
   Plan { roll, dead, turns }
+}
+
+fn turns_of(dead: NozzleSet, nozzle: Nozzle) -> Turns {
+  claim are_turns_of(result, dead, nozzle)
+  claim if dead.has(nozzle) { result == 0 }
+
+  if dead.has(nozzle) { return 0 }
+  masks.bitmask_x64(x => owner(dead, weave.team_of(nozzle), x) == nozzle)
 }
 
 fn has_healthy_nozzle(dead: NozzleSet, team: Team) -> Bool {
@@ -96,6 +105,14 @@ proof fn Plan.early_row_is_printable(self, row: Size) {
   claim has_healthy_nozzle(@dead, weave.team_for_row(row))
 }
 
+proof fn Plan.turn_is_owners(self, nozzle: Nozzle, x: Size) {
+  claim head.has_turn(@turns[nozzle], x)
+    == (owner(@dead, weave.team_of(nozzle), x % period) == nozzle)
+
+  prove are_turns_of(@turns[nozzle], @dead, nozzle)
+  prove head.has_turn(@turns[nozzle], x) == head.has_turn(@turns[nozzle], x % period)
+}
+
 // No dot is left out: every position on the roll is given to a healthy nozzle, in a pass of the
 // job.
 pub proof fn every_dot_is_assigned(plan: Plan, x: Size, row: Size) {
@@ -132,4 +149,10 @@ pub proof fn no_dot_is_assigned_twice(
   require plan.assigns(pass, nozzle, x, row), plan.assigns(other_pass, other_nozzle, x, row)
 
   claim pass == other_pass and nozzle == other_nozzle
+
+  // Both nozzles are in the row's team, and the dot has only one owner there.
+  weave.only_its_team_crosses_a_row(row, pass, nozzle)
+  weave.only_its_team_crosses_a_row(row, other_pass, other_nozzle)
+  plan.turn_is_owners(nozzle, x)
+  plan.turn_is_owners(other_nozzle, x)
 }

@@ -62,10 +62,6 @@ fn turns_on_paper(plan: Plan, pass: Size) -> [Turns; head.nozzle_count] {
 
   var turns = plan.turns
   for nozzle in 0..head.nozzle_count {
-    invariant every other: Nozzle {
-      if plan.dead.has(other) { turns[other] == 0 }
-    }
-
     if not (0 <= weave.row_under(pass, nozzle) < plan.roll.length) { turns[nozzle] = 0 }
   }
 

@@ -108,9 +108,6 @@ proof fn Plan.early_row_is_printable(self, row: Size) {
 proof fn Plan.turn_is_owners(self, nozzle: Nozzle, x: Size) {
   claim head.has_turn(@turns[nozzle], x)
     == (owner(@dead, weave.team_of(nozzle), x % period) == nozzle)
-
-  prove are_turns_of(@turns[nozzle], @dead, nozzle)
-  prove head.has_turn(@turns[nozzle], x) == head.has_turn(@turns[nozzle], x % period)
 }
 
 // No dot is left out: every position on the roll is given to a healthy nozzle, in a pass of the

@@ -54,3 +54,14 @@ rng = random.Random(1)
 mural = [f"{rng.getrandbits(7001):07001b}" for _ in range(3001)]
 Path("mural.pbm").write_bytes(b"P4 7001 3001\n" + b"".join(map(packed, mural)))
 check("mural.pbm", mural, 6260, 50_000, ",".join(str(n) for n in range(252) if n % 4 != 1))
+
+# A design that's just as wide as the roll, so that its rows are saved as they are, in each of the
+# usual layouts of a P1 file.
+panel = [row[:6260] for row in mural[:1001]]
+for text in (
+    "\n".join(panel),
+    "\n".join(row[at:at + 70] for row in panel for at in range(0, 6260, 70)),
+    "\r\n".join(map(" ".join, panel)),
+):
+    Path("panel.pbm").write_bytes(b"P1\n6260 1001\n" + text.encode())
+    check("panel.pbm", panel, 6260, 10_000, "3,17,40-45,80,143,200,251")

@@ -5,6 +5,9 @@
   "some row", so it's refused.
 - Can the head hang over the roll's ends? It's taken that it can. So the first and last rows are
   woven like any others, and have as many nozzles to fall back on.
+- May the printer hold the pattern, and be told which rows to play? SPEC.md leaves the firing format
+  to the builder, so it's taken that it may. Every pass is still sent and simulated, even where the
+  job repeats itself, since SPEC.md asks for a printer to be driven.
 
 ## Rules that must always hold
 1. Every dot of the pattern lands exactly once, in its proper place, even at the roll's two ends.
@@ -21,5 +24,6 @@
 - A roll under 63 rows long isn't crossed by every nozzle, and the ones that miss it can't stop it.
 - `--dead` and `--clogged` can be repeated, and their lists add up. An empty list names no nozzle.
 - A pattern file holds one picture. One with anything but blanks or P1 comments after it is refused.
+- A pattern file that changes while it's read is read again, and refused if that happens three times.
 - A spoiled roll's picture is still saved. A refused job leaves `--out` alone, and `--out` may not
   be the pattern or a pipe.

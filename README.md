@@ -45,37 +45,47 @@ output couldn't be written, and 4 if the job is refused.
   one was.
 - **Dead nozzles** (src/plan.stet). A row's four nozzles take turns along it, and a dead one's turns
   are dealt out to the healthy ones.
-- **Firing format** (src/device.stet). A pass is a list of firings, one for each dot that the carriage
-  moves. A firing has a 64-bit word for each column, and nozzle n is bit n / 4 of word n % 4.
+- **Firing format** (src/device.stet). The printer has the pattern in its memory. A pass says which
+  of its rows the nozzles play and how many ticks each column waits. It also gives each nozzle a
+  64-bit word, with the positions along the row, modulo 64, at which it may fire.
 
-src/driver.stet makes the firings, src/simulator.stet turns them into ink, and src/inspector.stet
-compares each row with the pattern as it leaves the head.
+src/driver.stet sends every pass, src/simulator.stet turns each into ink, and src/inspector.stet
+checks the rows once they've left the head. src/paper.stet holds a row as one word, which says where
+it has the pattern's dots. Only a row that gets misplaced or doubled ink is held dot by dot.
 
 ## Speed and memory
-These were measured by hand, on one core. Memory depends on the roll's width and the pattern's size.
+These were measured by hand, on one core of a shared machine whose times vary twofold. Printing
+takes time by the row, whatever the width, and saving goes at the disk's speed. Memory is about
+0.6 MB plus a bit for each dot of the pattern, however long the roll.
 
 | Roll | Dot positions | Time | Peak memory |
 |-|-:|-:|-:|
-| Standard | 743 million | 0.13 s | 2 MB |
-| 100 times as long | 74 billion | 12 s | 2 MB |
-| 65,536 by 1,000,000 | 66 billion | 18 s | 13 MB |
-| 1 by 300,000,000, the slowest shape | 300 million | 16 s | 1 MB |
+| Standard | 743 million | 0.002 s | 0.6 MB |
+| 50 times as long | 37 billion | 0.02 s | 0.6 MB |
+| The same, of a 6,260 by 7,560 design | 37 billion | 0.03 s | 6.5 MB |
+| 10 rolls of that design, read from P1 and saved (929 MB) | 7.4 billion | 0.9 s | 6.5 MB |
+| 65,536 by 1,000,000 | 66 billion | 0.005 s | 0.6 MB |
+| 1 by 300,000,000, the slowest shape | 300 million | 0.8 s | 0.6 MB |
+| Standard, with every nozzle clogged | 743 million | 0.2 s | 0.6 MB |
 
 ## What's checked
 **Proved,** for every roll and every set of dead nozzles:
-- No firing that the driver sends includes a dead nozzle.
+- No pass that the driver sends lets a dead nozzle fire anywhere.
 - An accepted job's plan gives every position on the roll, including its two ends, to exactly one
   nozzle in exactly one pass, and that nozzle is healthy. So a job with a row that no healthy nozzle
   crosses is never accepted.
 - A job is only refused for its dead nozzles if the roll has such a row.
-- At the tick that's worked out for a dot, its column is over that dot, in either direction.
+- With the delay that's worked out for a column, it's over each dot as it plays it, in either
+  direction.
 
 **Only tested:**
-- That the firings follow the plan and the pattern, so that every dot lands once and no ink lands
+- That the passes follow the plan and use those delays, so that every dot lands once and no ink lands
   elsewhere. Tests follow each drop on a slow, plain printer, and a script compares full-size rolls
   byte for byte with its own tiling.
-- The simulator, the inspector and the bit transposition, each against a plain version.
-- Reading patterns and nozzle lists, the report's text, and saving a picture whole or not at all.
+- The simulator, the inspector, tiling and counting the pattern's dots, and reading patterns, each
+  against a plain version.
+- Reading nozzle lists, the report's text, and saving a picture whole or not at all.
 
-**Checked on every run:** each row is compared with the pattern, and every doubled, spilled or
-misfired drop is counted. Any of those spoils the roll.
+**Checked on every run:** each row got all of its own dots of the pattern and no others, and every
+doubled, spilled or misfired drop is counted. Any such fault spoils the roll. The printer and the
+inspector tile the pattern with the same code, so a run doesn't check the tiling.

@@ -39,3 +39,29 @@ test "every flaw is found" (noise: Noise, width: TestWidth, flips: List<(u8, u16
   places = flips.map(((row, x)) => (Int(row) % 3, Int(x) % width))
   expect matches_plain_count(noise, width, places)
 }
+
+// The inspector skips rows and bands that are whole, so these flaws are in ones that nearly are.
+test "one flaw is found in a band that's otherwise whole" {
+  noise = Noise { width: 13, height: 7, seed: 2 }
+  (flawed_row, is_stray) = (each(0, 4, 5, 1254, 1255, 1259), each(false, true))
+  x = List.filled_by(13, i => i).first_where(i => noise.has_dot(i, flawed_row) != is_stray)
+    else panic("each row of this design has a dot and a gap")
+  design = Frozen.of(noise.pattern())
+  roll = Roll { width: 13, length: 1260 }
+  var paper = Paper(roll, design)
+  for row in 0..1260 {
+    is_short = row == flawed_row and not is_stray
+    expect paper.try_print(row, if is_short { ~(u64(1) << x) } else { head.every_turn })
+  }
+
+  if is_stray { _ = paper.add_drop(flawed_row, x) }
+  var inspector = Inspector(roll, design)
+  inspector.check_next_band(paper)
+  expect inspector.findings() == Findings {
+    rows: 1260,
+    wanted: noise.dots(roll).size,
+    missing: Int(not is_stray),
+    stray: Int(is_stray),
+    first_flaw: Position { row: flawed_row, x },
+  }
+}

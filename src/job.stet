@@ -40,6 +40,19 @@ pub fn print_roll<E>(
 }
 
 pub fn Report.is_perfect(self) -> Bool {
+  claim result
+    == (@findings.missing == 0
+      and @findings.stray == 0
+      and @mishaps.doubled == 0
+      and @mishaps.spilled == 0
+      and @mishaps.misfired == 0)
+
+  // This names only what isn't a count of faults, so a count that's added later has to be 0 too.
+  claim if result {
+    (rows, wanted, first_flaw) = (@findings.rows, @findings.wanted, @findings.first_flaw)
+    @findings == Findings { rows, wanted, first_flaw } and @mishaps == Mishaps {}
+  }
+
   @findings.missing == 0 and @findings.stray == 0 and @mishaps == Mishaps {}
 }
 

@@ -2,7 +2,8 @@
 import cli
 import io
 import system
-import ./head { Length, NozzleSet, Roll, Width }
+import ./device { Printer }
+import ./head { Length, Nozzle, NozzleSet, Roll, Width }
 import ./job
 import ./nozzle_list { NozzleList }
 import ./pattern { Pattern }
@@ -89,7 +90,38 @@ fn print_and_save(
   report else panic("a save that succeeds has run its closure")
 }
 
+spec fn is_asked_for(options: Options, roll: Roll, dead: NozzleSet) -> Bool {
+  roll.width == options.width and roll.length == options.length and every nozzle: Nozzle {
+    dead.has(nozzle) == nozzle_list.is_listed_in(options.dead, nozzle)
+  }
+}
+
 fn run(options: Options) -> job.Report fails Failure {
+  // The job is planned for the roll that was asked for, and for just the nozzles in the lists.
+  claim before Plan.new(roll, dead) { is_asked_for(options, roll, dead) }
+  claim before job.print_roll(plan, _, clogged, _) {
+    is_asked_for(options, plan.roll, plan.dead) and every nozzle: Nozzle {
+      clogged.has(nozzle) == nozzle_list.is_listed_in(options.clogged, nozzle)
+    }
+  }
+
+  // A nozzle that's in any --dead list is never fired.
+  claim before Printer.sweep(orders) {
+    every nozzle: Nozzle {
+      if nozzle_list.is_listed_in(options.dead, nozzle) { orders.turns[nozzle] == 0 }
+    }
+  }
+
+  // The report is that of the one roll that was printed.
+  claim if succeeds {
+    job.print_roll.calls.size == 1 and job.print_roll returned result
+  }
+
+  // A job is refused only when it has no plan, and then nothing has been printed or saved.
+  claim if fails Failure { problem: :refused, .. } {
+    Plan.new failed _ and job.print_roll never called and saving.save never called
+  }
+
   design = Frozen.of(read_design(options.pattern))
   roll = Roll { width: options.width, length: options.length }
   plan = Plan(roll, nozzle_list.union(options.dead)) catch e {
@@ -118,6 +150,11 @@ fn run(options: Options) -> job.Report fails Failure {
 }
 
 fn main() -> u8 {
+  // Once a job has started, the exit code is only 0 if it ends with a perfect roll.
+  claim if result == 0 {
+    run never failed and every run(_) returned report { report.is_perfect() }
+  }
+
   options = cli.read<Options>("wallpaper") catch e { return cli.report(e) }
   report = run(options) catch e {
     return io.report(e.problem.exit_code, "wallpaper: {system.unquoted_line(e.message)}")

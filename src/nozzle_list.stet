@@ -27,7 +27,13 @@ pub NozzleList is FromText {
 
 fn read_nozzle(text: Str) -> Nozzle? { Nozzle.of(try text.trim().parse_digits(10)) }
 
+pub spec fn is_listed_in(lists: [NozzleList], nozzle: Nozzle) -> Bool {
+  any list in lists { list.nozzles.has(nozzle) }
+}
+
 pub fn union(lists: [NozzleList]) -> NozzleSet {
+  claim every nozzle: Nozzle { result.has(nozzle) == is_listed_in(lists, nozzle) }
+
   NozzleSet.where_true(nozzle => lists.any(list => list.nozzles.has(nozzle)))
 }
 

@@ -7,6 +7,7 @@ import ./paper { Paper }
 import ./pattern { Pattern }
 import ./plan { Plan }
 import ./simulator { Mishaps, Simulator }
+import ./weave
 
 pub data Report { roll: Roll, passes: Int, findings: Findings, mishaps: Mishaps }
 
@@ -21,11 +22,25 @@ pub fn print_roll<E>(
   // A dead nozzle is never fired, in any pass.
   claim before Printer.sweep(orders) { driver.spares(orders, plan.dead) }
 
+  // The printer gets each of the job's passes, in order, with the paper in place for it.
+  claim before Simulator.sweep(printer, orders) {
+    pass = Simulator.sweep.calls.size
+    driver.is_pass(orders, plan, pass) and printer.fed == pass * weave.advance
+  }
+
+  claim if succeeds {
+    Simulator.sweep.calls.size == result.passes == weave.pass_count(plan.roll.length)
+  }
+
   roll = plan.roll
   blocked = NozzleSet.where_true(nozzle => plan.dead.has(nozzle) or clogged.has(nozzle))
   var printer = Simulator(roll, blocked, design), inspection = Inspector(roll, design)
   var head_driver = Driver(plan), passes = 0
   while not head_driver.is_done() {
+    invariant head_driver.plan == plan and passes <= weave.pass_count(roll.length)
+    invariant head_driver.pass == passes == Simulator.sweep.calls.size
+    invariant printer.fed == passes * weave.advance
+
     with Printer = edit printer { head_driver.print_pass() }
     passes += 1
     printer.unload(paper => {

@@ -21,7 +21,7 @@ pub type Simulator {
   dead: List<Nozzle>,
   design: Frozen<Pattern>,
   carriage_heading: Direction = :rightward,
-  fed: Size = 0,  // This is also the row that the last nozzle is over.
+  pub readonly fed: Size = 0,  // This is also the row that the last nozzle is over.
   paper: Paper,
   played: List<u8>,  // This is only kept so that each nozzle can reuse its memory.
   pub readonly mishaps: Mishaps = Mishaps {},

@@ -1,18 +1,48 @@
 // A row of dots, laid out as in a P4 file: a bit for each, highest first. The bits after its last
 // dot are 0.
+part proofs/dots
+
 import ./head { Turns }
+
+// Whether a row has a dot at x. It has none outside its bytes.
+pub spec fn dot_at(row: [u8], x: Int) -> Bool {
+  0 <= x < row.size * 8 and (row[x / 8] >> (7 - x % 8)) & 1 == 1
+}
+
+// Whether a row has no dots from this x on.
+pub spec fn ends_by(row: [u8], width: Int) -> Bool {
+  every x: Size {
+    if dot_at(row, x) { x < width }
+  }
+}
 
 pub fn bytes_for(dots: Size) -> Size { dots.ceil_div(8) }
 
 // A row of the roll is padded to whole words, so that it can be handled a word at a time.
-pub fn blank_row(width: Size) -> List<u8> { List.filled(width.ceil_div(64) * 8, u8(0)) }
+pub spec fn padded_size(width: Int) -> Int { (width + 63) / 64 * 8 }
 
-pub fn has(row: [u8], x: Size) -> Bool { (row[x / 8] >> (7 - x % 8)) & 1 == 1 }
+pub fn blank_row(width: Size) -> List<u8> {
+  claim result.size == padded_size(width) and ends_by(result, 0)
 
-pub fn add(edit row: [u8], x: Size) { row[x / 8] |= u8(0x80) >> (x % 8) }
+  List.filled(width.ceil_div(64) * 8, u8(0))
+}
+
+pub fn has(row: [u8], x: Size) -> Bool {
+  claim result == dot_at(row, x)
+
+  (row[x / 8] >> (7 - x % 8)) & 1 == 1
+}
+
+pub fn add(edit row: [u8], x: Size) {
+  claim every other: Size { dot_at(row, other) == (other == x or dot_at(old row, other)) }
+
+  row[x / 8] |= u8(0x80) >> (x % 8)
+}
 
 // Clears the bits from this x on.
 pub inline fn trim(edit row: [u8], width: Size) {
+  claim every x: Size { dot_at(row, x) == (x < width and dot_at(old row, x)) }
+
   if width % 8 != 0 { row[width / 8] &= ~(u8(0xff) >> (width % 8)) }
   row[bytes_for(width)..].fill(0)
 }
@@ -41,8 +71,31 @@ pub simd fn count_in(row: [u8], turns: Turns) -> Int {
 
 // Clears the dots of a padded row that aren't in these turns.
 pub simd fn keep(edit row: [u8], turns: Turns) {
+  proved require row.size % 8 == 0
+  claim every x: Size {
+    dot_at(row, x) == (dot_at(old row, x) and head.has_turn(turns, x))
+  }
+
   mask = word_mask(turns)
-  for word in 0..row.size / 8 { row.store_le64(word * 8, row.load_le64(word * 8) & mask) }
+  for word in 0..row.size / 8 {
+    invariant every x: Size {
+      dot_at(row, x) == (dot_at(old row, x) and (x >= word * 64 or head.has_turn(turns, x)))
+    }
+
+    spec before = row
+    proof le_word_has_dots(row, word)
+    proof mask_picks_turns(row.load_le64(word * 8), turns)
+    row.store_le64(word * 8, row.load_le64(word * 8) & mask)
+    proof le_word_has_dots(row, word)
+    prove row.load_le64(word * 8) == before.load_le64(word * 8) & mask
+    prove every x in word * 64..word * 64 + 64 {
+      dot_at(row, x) == (dot_at(before, x) and head.has_turn(turns, x))
+    }
+
+    prove every x: Size {
+      if x / 64 != word { dot_at(row, x) == dot_at(before, x) }
+    }
+  }
 }
 
 // Fills a padded row with copies of a repeat, up to `width` dots.

@@ -104,8 +104,16 @@ pub fn tile(repeat: [u8], period: Size, width: Size, edit row: [u8]) {
     width > 0,
     repeat.size == bytes_for(period),
     row.size == width.ceil_div(64) * 8
+  proved require ends_by(repeat, period)
 
-  if width <= 64 { return row.store_be64(0, tile_word(repeat, period, width)) }
+  claim every x: Size { dot_at(row, x) == (x < width and dot_at(repeat, x % period)) }
+
+  if width <= 64 {
+    row.store_be64(0, tile_word(repeat, period, width))
+    proof be_word_has_dots(row, 0)
+    return
+  }
+
   size = min(repeat.size, row.size)
   row[..size].copy_from(repeat[..size])
   row[size..].fill(0)
@@ -113,12 +121,19 @@ pub fn tile(repeat: [u8], period: Size, width: Size, edit row: [u8]) {
   // What's there is doubled until it's wide enough. After three doublings, it's whole bytes.
   var filled = period
   while filled < width {
+    invariant filled > 0 and filled % period == 0 and is_tiled_to(row, repeat, period, filled)
+
+    spec before = row
+    prove ends_by(row, filled)
     if filled % 8 == 0 {
       row.copy_items(0, filled / 8, min(filled / 8, row.size - filled / 8))
+      prove is_doubled(row, before, filled)
     } else {
       repeat_bits(edit row, filled)
     }
 
+    proof doubling_tiles(row, before, repeat, period, filled)
+    proof whole_repeats_line_up(period, filled)
     filled *= 2
   }
 
@@ -128,11 +143,25 @@ pub fn tile(repeat: [u8], period: Size, width: Size, edit row: [u8]) {
 // The same for a row of one word, whose first dot is its highest bit.
 fn tile_word(repeat: [u8], period: Size, width: Size) -> u64 {
   require period > 0, 0 < width <= 64
+  proved require ends_by(repeat, period)
+
+  claim is_word_tiled_to(result, repeat, period, width)
 
   var word = repeat.load_le64_padded().swap_bytes(), filled = period
+  proof swapping_keeps_dots(repeat.load_le64_padded())
+  prove every x in 0..64 { be_has(word, x) == dot_at(repeat, x) }
   while filled < width {
+    invariant filled > 0 and filled % period == 0 and is_word_tiled_to(word, repeat, period, filled)
+
+    proof shifts_move_dots(word, filled)
+    proof or_joins_dots(word, word >> filled)
+    proof whole_repeats_line_up(period, filled)
     word |= word >> filled
     filled *= 2
+  }
+
+  prove every x in 0..64 {
+    be_has(word & (u64.max_value() <<% (64 - width)), x) == (x < width and be_has(word, x))
   }
 
   word & (u64.max_value() <<% (64 - width))
@@ -141,17 +170,43 @@ fn tile_word(repeat: [u8], period: Size, width: Size) -> u64 {
 // Copies the first `filled` dots to the blank that follows them, as far as there's room.
 fn repeat_bits(edit row: [u8], filled: Size) {
   require filled % 64 != 0
+  proved require row.size % 8 == 0, filled < row.size * 8, ends_by(row, filled)
+
+  claim is_doubled(row, old row, filled)
 
   shift = filled % 64
   start = filled / 64 * 8
 
   // Going backward, the word that the copy starts in is read before it's changed.
   for index in reverse 0..min(start + 8, row.size - start) / 8 {
-    word = row.load_be64(index * 8)
-    at = start + index * 8
-    row.store_be64(at, row.load_be64(at) | (word >> shift))
-    if at + 8 < row.size {
-      row.store_be64(at + 8, row.load_be64(at + 8) | (word <<% (64 - shift)))
+    invariant every x in 0..row.size * 8 {
+      dot_at(row, x)
+        == (dot_at(old row, x) or (x - filled >= index * 64 and dot_at(old row, x - filled)))
     }
+
+    word = row.load_be64(index * 8)
+    proof be_word_has_dots(row, index)
+    prove every k in 0..64 { be_has(word, k) == dot_at(old row, index * 64 + k) }
+    proof shifts_move_dots(word, shift)
+    at = start + index * 8
+    add_word(edit row, at, word >> shift)
+    if at + 8 < row.size { add_word(edit row, at + 8, word <<% (64 - shift)) }
+  }
+}
+
+// Adds a word's dots to those of the word that starts at this byte.
+inline fn add_word(edit row: [u8], at: Size, word: u64) {
+  proved require at % 8 == 0, at + 8 <= row.size
+
+  claim every x: Size {
+    dot_at(row, x) == (dot_at(old row, x) or be_has(word, x - at * 8))
+  }
+
+  proof be_word_has_dots(row, at / 8)
+  proof or_joins_dots(row.load_be64(at), word)
+  row.store_be64(at, row.load_be64(at) | word)
+  proof be_word_has_dots(row, at / 8)
+  prove every x: Size {
+    if x / 64 != at / 8 { dot_at(row, x) == dot_at(old row, x) }
   }
 }

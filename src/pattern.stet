@@ -6,14 +6,53 @@ pub type Extent = Size where it >= 1
 
 // Each row starts a new byte, so these are the bytes of a P4 file.
 pub type Pattern { pub readonly width: Extent, pub readonly height: Extent, rows: List<u8> }
+  claim @rows.size == @height * dots.bytes_for(@width)
+  claim every row in 0..@height { dots.ends_by(row_of(@rows, @width, row), @width) }
+
+spec fn row_of(rows: [u8], width: Extent, row: Int) -> [u8] {
+  row_size = dots.bytes_for(width)
+  if 0 <= row and (row + 1) * row_size <= rows.size {
+    rows[row * row_size..(row + 1) * row_size]
+  } else {
+    []
+  }
+}
+
+// Whether the design, repeated across and along the roll, has a dot here.
+pub spec fn Pattern.has_dot(self, x: Int, row: Int) -> Bool {
+  dots.dot_at(row_of(@rows, @width, row.floor_mod(@height)), x % @width)
+}
 
 // Takes the rows of a P4 file, whose padding may be anything.
 pub fn Pattern.new(width: Extent, height: Extent, take rows: List<u8>) -> Pattern {
+  claim result.width == width and result.height == height
+  claim every row in 0..height {
+    every x in 0..width {
+      result.has_dot(x, row) == dots.dot_at(row_of(rows, width, row), x)
+    }
+  }
+
   row_size = dots.bytes_for(width)
   if rows.size != height * row_size { panic("the rows don't fit the pattern's size") }
   var trimmed = rows
   if width % 8 != 0 {
-    for row in 0..height { dots.trim(edit trimmed.chunk(row, row_size), width) }
+    for row in 0..height {
+      invariant trimmed.size == (old rows).size
+      invariant every other in 0..height {
+        every x: Size {
+          dots.dot_at(row_of(trimmed, width, other), x)
+            == (dots.dot_at(row_of(old rows, width, other), x) and (x < width or other >= row))
+        }
+      }
+
+      spec before = trimmed
+      dots.trim(edit trimmed.chunk(row, row_size), width)
+      prove every other in 0..height {
+        if other != row {
+          row_of(trimmed, width, other) == row_of(before, width, other)
+        }
+      }
+    }
   }
 
   Pattern { width, height, rows: trimmed }
@@ -21,6 +60,8 @@ pub fn Pattern.new(width: Extent, height: Extent, take rows: List<u8>) -> Patter
 
 // One repeat of what belongs in a row of the roll. The design goes on before row 0 too.
 pub fn Pattern.row(self, row: Int) -> [u8] {
+  claim result == row_of(@rows, @width, row.floor_mod(@height))
+
   // On many processors a narrow division is several times quicker.
   index = if u32.of(row) is some(narrow) and u32.of(@height) is some(height) {
     Int(narrow % height)
@@ -56,5 +97,7 @@ pub fn Pattern.count_on(self, roll: head.Roll) -> Int {
 
 // Fills a padded row with all that belongs in it.
 pub fn Pattern.tile(self, row: Int, width: Extent, edit tiled: [u8]) {
+  claim every x: Size { dots.dot_at(tiled, x) == (x < width and @has_dot(x, row)) }
+
   dots.tile(@row(row), @width, width, edit tiled)
 }

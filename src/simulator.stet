@@ -26,6 +26,7 @@ pub type Simulator {
   played: List<u8>,  // This is only kept so that each nozzle can reuse its memory.
   pub readonly mishaps: Mishaps = Mishaps {},
 }
+  claim @paper.roll == @roll and @paper.design == @design
 
 pub fn Simulator.new(roll: Roll, dead: NozzleSet, design: Frozen<Pattern>) -> Simulator {
   played = dots.blank_row(roll.width)

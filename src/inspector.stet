@@ -1,4 +1,6 @@
 // Compares the rows that come out of the printer with the design.
+part proofs/inspector
+
 import ./dots
 import ./head { Roll }
 import ./paper { Paper }
@@ -15,33 +17,64 @@ pub data Findings {
 }
 
 pub type Inspector {
-  roll: Roll,
-  design: read Pattern,
-  flaws: Findings = Findings {},
+  pub readonly roll: Roll,
+  pub readonly design: read Pattern,
+  pub readonly flaws: Findings = Findings {},
 
   // These two are only kept so that each row can reuse their memory.
   inked: List<u8>,
   expected: List<u8>,
 }
+  claim @inked.size == @expected.size == dots.padded_size(@roll.width)
 
 pub fn Inspector.new(roll: Roll, design: read Pattern) -> Inspector {
+  claim result.roll == roll and result.design == design and result.flaws == Findings {}
+
   blank = dots.blank_row(roll.width)
   Inspector { roll, design, inked: blank, expected: blank }
 }
 
-// The paper has to have been loaded with the same design, since its whole rows aren't drawn.
 pub fn Inspector.check_next_band(edit self, paper: Paper) {
+  // Whole rows aren't drawn, so the paper has to have been loaded with the same design.
+  proved require paper.roll == @roll and paper.design == @design
+
+  claim @roll == old @roll and @design == old @design
+  claim old @flaws.rows == paper.first_row and @flaws.rows == paper.band_end()
+  claim has_flaws_of(@flaws, old @flaws, paper, paper.band_end())
+
   if paper.first_row != @flaws.rows { panic("a band was skipped") }
   if not paper.is_band_whole() {
     for row in paper.first_row..paper.band_end() {
-      if paper.is_row_whole(row) { continue }
+      invariant @roll == old @roll and @design == old @design
+      invariant @inked.size == @expected.size == dots.padded_size(@roll.width)
+      invariant has_flaws_of(@flaws, old @flaws, paper, row)
+
+      if paper.is_row_whole(row) {
+        proof right_row_has_no_flaws(paper, row)
+        continue
+      }
+
       paper.draw_row(row, edit @inked)
       @design.tile(row, @roll.width, edit @expected)
+      proof drawn_row_has_same_flaws(paper, row, @inked, @expected)
       @flaws.note_flaws(row, @inked, @expected)
+    }
+  } else {
+    prove every row in paper.first_row..paper.band_end() {
+      paper.missing_in(row) == 0 and paper.stray_in(row) == 0
+    } by {
+      right_row_has_no_flaws(paper, row)
     }
   }
 
   @flaws.rows = paper.band_end()
+}
+
+// Whether `flaws` is `before`, with just those of the band's rows up to `end` added.
+pub spec fn has_flaws_of(flaws: Findings, before: Findings, paper: Paper, end: Size) -> Bool {
+  rows = range_list(paper.first_row, end)
+  flaws.missing == before.missing + rows.sum(row => paper.missing_in(row))
+    and flaws.stray == before.stray + rows.sum(row => paper.stray_in(row))
 }
 
 pub fn Inspector.findings(self) -> Findings {
@@ -50,8 +83,17 @@ pub fn Inspector.findings(self) -> Findings {
 
 simd fn Findings.note_flaws(edit self, row: Size, inked: [u8], expected: [u8]) {
   require inked.size == expected.size
+  proved require inked.size % 8 == 0
+
+  claim @missing == old @missing + only_in(expected, inked, inked.size * 8)
+  claim @stray == old @stray + only_in(inked, expected, inked.size * 8)
 
   for word in 0..inked.size / 8 {
+    invariant @missing == old @missing + only_in(expected, inked, word * 64)
+    invariant @stray == old @stray + only_in(inked, expected, word * 64)
+
+    proof word_adds_its_ones(expected, inked, word)
+    proof word_adds_its_ones(inked, expected, word)
     ink = inked.load_be64(word * 8)
     wanted = expected.load_be64(word * 8)
     @missing += (wanted & ~ink).count_ones()

@@ -52,6 +52,15 @@ pub spec fn Paper.is_right(self, row: Size) -> Bool {
   every x: Size { @has_ink(x, row) == @is_wanted(x, row) }
 }
 
+// The dots that a row lacks, and those that it shouldn't have.
+pub spec fn Paper.missing_in(self, row: Size) -> Int {
+  range_list(0, @roll.width).count(x => @is_wanted(x, row) and not @has_ink(x, row))
+}
+
+pub spec fn Paper.stray_in(self, row: Size) -> Int {
+  range_list(0, @roll.width).count(x => @has_ink(x, row) and not @is_wanted(x, row))
+}
+
 spec fn Paper.turns_at(self, row: Int) -> Turns {
   held = row - @first_row
   if 0 <= held < held_rows { @strands[held % head.pitch][held / head.pitch] } else { 0 }

@@ -57,7 +57,7 @@ pub Simulator is Printer {
 
 // Shows the paper to `take_band` for each band that the head has left behind, in order, and forgets
 // the band. Call it between a feed and the next sweep.
-pub fn Simulator.unload<E>(edit self, take_band: fn(Paper) fails E) fails E {
+pub inline fn Simulator.unload<E>(edit self, take_band: fn(Paper) fails E) fails E {
   while @has_finished_band() {
     take_band(@paper)
     @paper.cut_band()

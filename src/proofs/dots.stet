@@ -93,3 +93,7 @@ proof fn or_joins_dots(word: u64, other: u64) {
     be_has(word | other, k) == (be_has(word, k) or be_has(other, k))
   }
 }
+
+pub proof fn ones_are_dots(word: u64) {
+  claim word.count_ones() == range_list(0, 64).count(k => be_has(word, k))
+}

@@ -32,6 +32,16 @@ pub fn print_roll<E>(
     Simulator.sweep.calls.size == result.passes == weave.pass_count(plan.roll.length)
   }
 
+  // The report tells what really landed.
+  claim if succeeds {
+    any final_report(printer, _, _) returned report {
+      report == result
+        and report.roll == plan.roll
+        and printer.paper.design == design
+        and is_true_of(report, printer)
+    }
+  }
+
   roll = plan.roll
   blocked = NozzleSet.where_true(nozzle => plan.dead.has(nozzle) or clogged.has(nozzle))
   var printer = Simulator(roll, blocked, design), inspection = Inspector(roll, design)
@@ -39,16 +49,64 @@ pub fn print_roll<E>(
   while not head_driver.is_done() {
     invariant head_driver.plan == plan and passes <= weave.pass_count(roll.length)
     invariant head_driver.pass == passes == Simulator.sweep.calls.size
-    invariant printer.fed == passes * weave.advance
+    invariant printer.fed == passes * weave.advance and not printer.has_finished_band()
+    invariant printer.paper.roll == roll and printer.paper.design == design
+    invariant has_kept_up(inspection, printer.paper)
 
     with Printer = edit printer { head_driver.print_pass() }
     passes += 1
-    printer.unload(paper => {
-      inspection.check_next_band(paper)
-      take_band(paper)
-    })
+    unload(edit printer, edit inspection, take_band)
   }
 
+  final_report(printer, inspection, passes)
+}
+
+fn unload<E>(edit printer: Simulator, edit inspection: Inspector, take_band: fn(Paper) fails E)
+    fails E {
+  proved require has_kept_up(inspection, printer.paper)
+
+  claim if succeeds {
+    has_kept_up(inspection, printer.paper) and not printer.has_finished_band()
+  }
+
+  claim printer.fed == old printer.fed
+  claim printer.paper.roll == old printer.paper.roll
+    and printer.paper.design == old printer.paper.design
+
+  printer.unload(paper => {
+    invariant has_kept_up(inspection, printer.paper)
+
+    inspection.check_next_band(paper)
+    take_band(paper)
+  })
+}
+
+// The whole roll has come out, and the report has just its flaws and the printer's mishaps.
+spec fn is_true_of(report: Report, printer: Simulator) -> Bool {
+  paper = printer.paper
+  report.roll == paper.roll
+    and paper.first_row == paper.roll.length
+    and report.findings.missing == paper.gone.missing
+    and report.findings.stray == paper.gone.stray
+    and report.mishaps == printer.mishaps
+}
+
+// The inspector has seen each row that's gone, and no other.
+spec fn has_kept_up(inspection: Inspector, paper: Paper) -> Bool {
+  inspection.roll == paper.roll
+    and inspection.design == paper.design
+    and inspection.flaws.rows == paper.first_row
+    and inspection.flaws.missing == paper.gone.missing
+    and inspection.flaws.stray == paper.gone.stray
+}
+
+fn final_report(printer: Simulator, inspection: Inspector, passes: Int) -> Report {
+  proved require has_kept_up(inspection, printer.paper),
+    printer.paper.first_row == printer.paper.roll.length
+
+  claim is_true_of(result, printer) and result.passes == passes
+
+  roll = printer.paper.roll
   findings = inspection.findings()
   if findings.rows != roll.length { panic("the driver left paper under the head") }
   Report { roll, passes, findings, mishaps: printer.mishaps }

@@ -64,6 +64,8 @@ fn read_pattern(path: Path) -> Pattern {
 }
 
 fn read_design(file: cli.File) -> Pattern fails Failure {
+  claim if fails Failure { problem, .. } { problem is :bad_input }
+
   read_pattern(file.path()) catch e {
     message = match e {
       io.Error(reason) => "{reason}"

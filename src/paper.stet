@@ -18,12 +18,16 @@ const band_words = band_rows / head.pitch
 const strand_words = band_words + head.nozzle_count - 1
 const held_rows = strand_words * head.pitch
 
+// What was wrong with the rows that are gone, counted dot by dot as they were cut off.
+pub spec data Flaws { missing: Int, stray: Int }
+
 pub type Paper {
   pub readonly roll: Roll,
   pub readonly design: Frozen<Pattern>,
   pub readonly first_row: Size = 0,  // The rows before this one are gone.
   strands: [[Turns; strand_words]; head.pitch] = [[0; strand_words]; head.pitch],
   smudged: Map<Size, List<u8>> = Map(),
+  pub readonly gone: ProofOnly<Flaws> = proof_only(Flaws { missing: 0, stray: 0 }),
 }
   claim @first_row <= @roll.length
 
@@ -68,11 +72,15 @@ spec fn Paper.turns_at(self, row: Int) -> Turns {
 
 // Whether it's the same stretch of the same roll, whatever ink is on it.
 pub spec fn Paper.is_same_stretch(self, other: Paper) -> Bool {
-  @roll == other.roll and @design == other.design and @first_row == other.first_row
+  @roll == other.roll
+    and @design == other.design
+    and @first_row == other.first_row
+    and @gone == other.gone
 }
 
 pub fn Paper.new(roll: Roll, design: Frozen<Pattern>) -> Paper {
   claim result.roll == roll and result.design == design and result.first_row == 0
+  claim result.gone.missing == 0 and result.gone.stray == 0
   claim every x: Size, row: Size { not result.has_ink(x, row) }
 
   Paper { roll, design }
@@ -234,13 +242,24 @@ pub fn Paper.draw_band<E>(self, take_rows: fn([u8]) fails E) fails E {
   }
 }
 
+// The flaws of the rows that are gone, and of the next band too.
+pub spec fn Paper.flaws_to_band_end(self) -> Flaws {
+  rows = range_list(@first_row, @band_end())
+  Flaws {
+    missing: @gone.missing + rows.sum(row => @missing_in(row)),
+    stray: @gone.stray + rows.sum(row => @stray_in(row)),
+  }
+}
+
 // Forgets the next band, and makes room for as much blank paper.
 pub fn Paper.cut_band(edit self) {
   claim @roll == old @roll and @design == old @design and @first_row == (old self).band_end()
-  claim every row in @first_row..@roll.length {
-    every x: Size { @has_ink(x, row) == (old self).has_ink(x, row) }
+  claim @gone == (old self).flaws_to_band_end()
+  claim every row: Size, x: Size {
+    if @first_row <= row < @roll.length { @has_ink(x, row) == (old self).has_ink(x, row) }
   }
 
+  spec gone = @flaws_to_band_end()
   for edit strand in @strands {
     strand.copy_items(band_words, 0, strand_words - band_words)
     strand[strand_words - band_words..].fill(0)
@@ -249,4 +268,5 @@ pub fn Paper.cut_band(edit self) {
   end = @band_end()
   @smudged.retain((row, _) => row >= end)
   @first_row = end
+  @gone = proof_only(gone)
 }

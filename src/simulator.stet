@@ -22,7 +22,7 @@ pub type Simulator {
   design: Frozen<Pattern>,
   carriage_heading: Direction = :rightward,
   pub readonly fed: Size = 0,  // This is also the row that the last nozzle is over.
-  paper: Paper,
+  pub readonly paper: Paper,
   played: List<u8>,  // This is only kept so that each nozzle can reuse its memory.
   pub readonly mishaps: Mishaps = Mishaps {},
 }
@@ -64,7 +64,7 @@ pub inline fn Simulator.unload<E>(edit self, take_band: fn(Paper) fails E) fails
   }
 }
 
-fn Simulator.has_finished_band(self) -> Bool {
+pub fn Simulator.has_finished_band(self) -> Bool {
   @paper.first_row < @paper.band_end() <= @row_under(0)
 }
 

@@ -47,25 +47,61 @@ pub inline fn trim(edit row: [u8], width: Size) {
   row[bytes_for(width)..].fill(0)
 }
 
+pub spec fn dots_before(row: [u8], end: Int) -> Int {
+  range_list(0, end).count(x => dot_at(row, x))
+}
+
 // Counts the dots to the left of x.
 pub simd fn count_before(row: [u8], x: Size) -> Int {
   require bytes_for(x) <= row.size
 
+  claim result == dots_before(row, x)
+
   var count = 0
-  for word in 0..x / 64 { count += row.load_le64(word * 8).count_ones() }
-  for byte in row[x / 64 * 8..x / 8] { count += byte.count_ones() }
-  if x % 8 != 0 { count += (row[x / 8] >> (8 - x % 8)).count_ones() }
+  for word in 0..x / 64 {
+    invariant count == dots_before(row, word * 64)
+
+    proof word_adds_its_ones(row, word, head.every_turn)
+    proof every_turn_has_all(row, word * 64)
+    proof every_turn_has_all(row, word * 64 + 64)
+    count += row.load_le64(word * 8).count_ones()
+  }
+
+  for done, byte in row[x / 64 * 8..x / 8] {
+    invariant count == dots_before(row, x / 64 * 64 + done * 8)
+
+    proof byte_adds_its_ones(row, x / 64 * 8 + done, 8)
+    count += byte.count_ones()
+  }
+
+  if x % 8 != 0 {
+    proof byte_adds_its_ones(row, x / 8, x % 8)
+    count += (row[x / 8] >> (8 - x % 8)).count_ones()
+  }
+
   count
 }
 
 // The same positions, in the order in which `load_le64` gives a word of a row.
 fn word_mask(turns: Turns) -> u64 { turns.reverse_bits().swap_bytes() }
 
+pub spec fn dots_in_turns(row: [u8], turns: Turns, end: Int) -> Int {
+  range_list(0, end).count(x => dot_at(row, x) and head.has_turn(turns, x % 64))
+}
+
 // Counts the dots of a padded row that are in these turns.
 pub simd fn count_in(row: [u8], turns: Turns) -> Int {
+  claim result == dots_in_turns(row, turns, row.size / 8 * 64)
+
   mask = word_mask(turns)
   var count = 0
-  for word in 0..row.size / 8 { count += (row.load_le64(word * 8) & mask).count_ones() }
+  for word in 0..row.size / 8 {
+    invariant count == dots_in_turns(row, turns, word * 64)
+
+    proof word_adds_its_ones(row, word, turns)
+    count += (row.load_le64(word * 8) & mask).count_ones()
+  }
+
   count
 }
 

@@ -85,6 +85,7 @@ fn unload<E>(edit printer: Simulator, edit inspection: Inspector, take_band: fn(
 spec fn is_true_of(report: Report, printer: Simulator) -> Bool {
   paper = printer.paper
   report.roll == paper.roll
+    and report.findings.wanted == paper.design.dots_down_to(paper.roll.width, paper.roll.length)
     and paper.first_row == paper.roll.length
     and report.findings.missing == paper.gone.missing
     and report.findings.stray == paper.gone.stray

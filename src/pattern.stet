@@ -1,4 +1,6 @@
 // One repeat of the wallpaper's design, which tiles the roll from its first row and its left edge.
+part proofs/pattern
+
 import ./dots
 import ./head
 
@@ -79,19 +81,36 @@ pub fn Pattern.rows_from(self, row: Size, count: Size) -> [u8] {
   @rows[first * row_size..min(first + count, @height) * row_size]
 }
 
+spec fn Pattern.dots_across(self, width: Int, row: Int) -> Int {
+  range_list(0, width).count(x => @has_dot(x, row))
+}
+
+// The dots that belong in a roll's first rows, counted one at a time.
+pub spec fn Pattern.dots_down_to(self, width: Int, end: Int) -> Int {
+  range_list(0, end).sum(row => @dots_across(width, row))
+}
+
 // The dots that belong on a whole roll.
 pub fn Pattern.count_on(self, roll: head.Roll) -> Int {
+  claim result == @dots_down_to(roll.width, roll.length)
+
   (across, dots_left) = (roll.width / @width, roll.width % @width)
   (along, rows_left) = (roll.length / @height, roll.length % @height)
   row_size = dots.bytes_for(@width)
   var total = 0
   for row in 0..min(@height, roll.length) {
+    invariant total
+      == along * @dots_down_to(roll.width, row) + @dots_down_to(roll.width, min(row, rows_left))
+
     repeat = @rows.chunk(row, row_size)
+    proof @repeats_across(row, across, dots_left)
     var in_row = dots.count_before(repeat, dots_left)
     if across > 0 { in_row += across * dots.count_before(repeat, @width) }
+    prove in_row == @dots_across(roll.width, row)
     total += in_row * (along + Int(row < rows_left))
   }
 
+  proof @repeats_along(roll.width, along, rows_left)
   total
 }
 

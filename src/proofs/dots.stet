@@ -97,3 +97,50 @@ proof fn or_joins_dots(word: u64, other: u64) {
 pub proof fn ones_are_dots(word: u64) {
   claim word.count_ones() == range_list(0, 64).count(k => be_has(word, k))
 }
+
+proof fn word_adds_its_ones(row: [u8], word: Int, turns: Turns) {
+  require 0 <= word, word * 8 + 8 <= row.size
+
+  claim dots_in_turns(row, turns, word * 64 + 64)
+    == dots_in_turns(row, turns, word * 64)
+      + (row.load_le64(word * 8) & word_mask(turns)).count_ones()
+
+  picked = row.load_le64(word * 8) & word_mask(turns)
+  le_word_has_dots(row, word)
+  mask_picks_turns(row.load_le64(word * 8), turns)
+  swapping_keeps_dots(picked)
+  ones_are_dots(picked.swap_bytes())
+  prove picked.swap_bytes().count_ones() == picked.count_ones()
+  picked_dots_add_up(row, word, turns, picked.swap_bytes(), 64)
+}
+
+proof fn picked_dots_add_up(row: [u8], word: Int, turns: Turns, picked: u64, count: Int) {
+  require 0 <= word, 0 <= count <= 64
+  require every k in 0..64 {
+    be_has(picked, k) == (dot_at(row, word * 64 + k) and head.has_turn(turns, k))
+  }
+
+  claim dots_in_turns(row, turns, word * 64 + count)
+    == dots_in_turns(row, turns, word * 64) + range_list(0, count).count(k => be_has(picked, k))
+
+  if count > 0 {
+    picked_dots_add_up(row, word, turns, picked, count - 1)
+    prove (word * 64 + count - 1) % 64 == count - 1
+    prove dots_in_turns(row, turns, word * 64 + count)
+      == dots_in_turns(row, turns, word * 64 + count - 1) + Int(be_has(picked, count - 1))
+  }
+}
+
+proof fn every_turn_has_all(row: [u8], end: Int) {
+  claim dots_in_turns(row, head.every_turn, end) == dots_before(row, end)
+}
+
+// The same for a byte's first few dots.
+proof fn byte_adds_its_ones(row: [u8], index: Int, count: Int) {
+  require 0 <= index < row.size, 1 <= count <= 8
+
+  claim dots_before(row, index * 8 + count)
+    == dots_before(row, index * 8) + (row[index] >> (8 - count)).count_ones()
+
+  if count > 1 { byte_adds_its_ones(row, index, count - 1) }
+}

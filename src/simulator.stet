@@ -3,9 +3,12 @@
 //
 // It counts the mistakes that would spoil a roll, and panics on an order that no printer could
 // obey.
+part proofs/simulator
+
 import ./device { Printer, Sweep }
 import ./dots
 import ./head { Column, Direction, Nozzle, NozzleSet, Roll }
+import ./jet as jets { Jet }
 import ./paper { Paper }
 import ./pattern { Pattern }
 
@@ -27,6 +30,32 @@ pub type Simulator {
   pub readonly mishaps: Mishaps = Mishaps {},
 }
   claim @paper.roll == @roll and @paper.design == @design
+  claim @played.size == dots.padded_size(@roll.width)
+
+spec fn Simulator.jet(self, orders: Sweep, nozzle: Nozzle) -> Jet {
+  jets.jet_of(@roll, @design, @fed, orders, nozzle)
+}
+
+// Whether nothing has changed but the ink and the mishaps.
+spec fn Simulator.is_same_pass(self, before: Simulator) -> Bool {
+  @roll == before.roll
+    and @design == before.design
+    and @dead == before.dead
+    and @fed == before.fed
+    and @paper.is_same_stretch(before.paper)
+}
+
+// Whether this is `before`, once a jet has played the positions up to `end`.
+spec fn Simulator.has_fired(self, before: Simulator, jet: Jet, end: Int) -> Bool {
+  @is_same_pass(before)
+    and @mishaps.misfired == before.mishaps.misfired
+    and @mishaps.spilled == before.mishaps.spilled + jet.spills(end)
+    and @mishaps.doubled == before.mishaps.doubled + jet.doubles(before.paper, end)
+    and every x: Size, row: Size {
+      @paper.has_ink(x, row)
+        == (before.paper.has_ink(x, row) or (jet.hits(x, row) and x - jet.drift < end))
+    }
+}
 
 pub fn Simulator.new(roll: Roll, dead: NozzleSet, design: Frozen<Pattern>) -> Simulator {
   played = dots.blank_row(roll.width)
@@ -94,15 +123,23 @@ fn Simulator.fire_all(edit self, orders: Sweep) {
 }
 
 fn Simulator.fire(edit self, orders: Sweep, nozzle: Nozzle) {
+  claim @has_fired(old self, (old self).jet(orders, nozzle), @roll.width)
+
+  spec jet = @jet(orders, nozzle)
   row = @row_under(nozzle)
   turns = orders.turns[nozzle]
   column = nozzle % head.column_count
   if not (0 <= row < @roll.length) {
+    proof off_the_roll_all_spill(jet, @paper)
     @mishaps.spilled += @count_drops(orders, nozzle)
   } else if not (@is_in_register(orders, column) and @paper.try_print(row, turns)) {
     shift = drift(@roll.width, orders, column)
     @play(orders, nozzle)
     for x in 0..@roll.width {
+      invariant @paper.roll == @roll and @paper.design == @design
+      invariant @played.size == dots.padded_size(@roll.width) and is_played(@played, jet)
+      invariant @has_fired(old self, jet, x)
+
       if not (dots.has(@played, x) and head.has_turn(turns, x)) { continue }
       if not (0 <= x + shift < @roll.width) {
         @mishaps.spilled += 1
@@ -110,15 +147,24 @@ fn Simulator.fire(edit self, orders: Sweep, nozzle: Nozzle) {
         @mishaps.doubled += 1
       }
     }
+  } else {
+    proof clean_jet_has_no_mishaps(jet, (old self).paper)
   }
 }
 
 fn Simulator.play(edit self, orders: Sweep, nozzle: Nozzle) {
+  claim is_played(@played, @jet(orders, nozzle))
+  claim identical(self, Simulator { ..old self, played: @played })
+
   @design.tile(orders.first_row + nozzle * head.pitch, @roll.width, edit @played)
 }
 
 fn Simulator.count_drops(edit self, orders: Sweep, nozzle: Nozzle) -> Int {
+  claim result == @jet(orders, nozzle).drops(@roll.width)
+  claim identical(self, Simulator { ..old self, played: @played })
+
   if orders.turns[nozzle] == 0 { return 0 }
   @play(orders, nozzle)
+  proof played_turns_are_drops(@played, @jet(orders, nozzle), @played.size * 8)
   dots.count_in(@played, orders.turns[nozzle])
 }

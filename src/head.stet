@@ -110,8 +110,14 @@ pub fn NozzleSet.has(self, nozzle: Nozzle) -> Bool {
 }
 
 pub fn NozzleSet.list(self) -> List<Nozzle> {
+  claim every nozzle: Nozzle { result.count_of(nozzle) == Int(@has(nozzle)) }
+
   var nozzles = List<Nozzle>()
   for nozzle in 0..nozzle_count {
+    invariant every other: Nozzle {
+      nozzles.count_of(other) == Int(other < nozzle and @has(other))
+    }
+
     if @has(nozzle) { nozzles.push(nozzle) }
   }
 

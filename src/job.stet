@@ -1,7 +1,7 @@
 // Runs the driver on the simulated printer, and reports what landed.
 import ./device { Printer }
 import ./driver { Driver }
-import ./head { NozzleSet, Roll }
+import ./head { Nozzle, NozzleSet, Roll }
 import ./inspector { Findings, Inspector }
 import ./paper { Paper }
 import ./pattern { Pattern }
@@ -30,6 +30,13 @@ pub fn print_roll<E>(
 
   claim if succeeds {
     Simulator.sweep.calls.size == result.passes == weave.pass_count(plan.roll.length)
+  }
+
+  // The printer knows of every nozzle that gives no ink.
+  claim before Simulator.new(_, blocked, _) {
+    every nozzle: Nozzle {
+      blocked.has(nozzle) == (plan.dead.has(nozzle) or clogged.has(nozzle))
+    }
   }
 
   // The report tells what really landed.
@@ -69,12 +76,14 @@ fn unload<E>(edit printer: Simulator, edit inspection: Inspector, take_band: fn(
     has_kept_up(inspection, printer.paper) and not printer.has_finished_band()
   }
 
-  claim printer.fed == old printer.fed
+  claim printer.fed == old printer.fed and printer.mishaps == old printer.mishaps
   claim printer.paper.roll == old printer.paper.roll
     and printer.paper.design == old printer.paper.design
+  claim printer.paper.has_rest_of(old printer.paper)
 
   printer.unload(paper => {
     invariant has_kept_up(inspection, printer.paper)
+    invariant printer.paper.has_rest_of(old printer.paper)
 
     inspection.check_next_band(paper)
     take_band(paper)

@@ -251,13 +251,18 @@ pub spec fn Paper.flaws_to_band_end(self) -> Flaws {
   }
 }
 
+// Whether the rows that are left have the ink that they had.
+pub spec fn Paper.has_rest_of(self, before: Paper) -> Bool {
+  @first_row >= before.first_row and every row: Size, x: Size {
+    if @first_row <= row < @roll.length { @has_ink(x, row) == before.has_ink(x, row) }
+  }
+}
+
 // Forgets the next band, and makes room for as much blank paper.
 pub fn Paper.cut_band(edit self) {
   claim @roll == old @roll and @design == old @design and @first_row == (old self).band_end()
   claim @gone == (old self).flaws_to_band_end()
-  claim every row: Size, x: Size {
-    if @first_row <= row < @roll.length { @has_ink(x, row) == (old self).has_ink(x, row) }
-  }
+  claim @has_rest_of(old self)
 
   spec gone = @flaws_to_band_end()
   for edit strand in @strands {

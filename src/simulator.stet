@@ -9,7 +9,7 @@ import ./device { Printer, Sweep }
 import ./dots
 import ./head { Column, Direction, Nozzle, NozzleSet, Roll }
 import ./jet as jets { Jet }
-import ./paper { Paper }
+import ./paper as papers { Paper }
 import ./pattern { Pattern }
 
 // The drops that the finished paper can't show.
@@ -32,56 +32,58 @@ pub type Simulator {
   claim @paper.roll == @roll and @paper.design == @design
   claim @played.size == dots.padded_size(@roll.width)
 
-spec fn Simulator.jet(self, orders: Sweep, nozzle: Nozzle) -> Jet {
-  jets.jet_of(@roll, @design, @fed, orders, nozzle)
-}
-
-// Whether nothing has changed but the ink and the mishaps.
-spec fn Simulator.is_same_pass(self, before: Simulator) -> Bool {
-  @roll == before.roll
-    and @design == before.design
-    and @dead == before.dead
-    and @fed == before.fed
-    and @paper.is_same_stretch(before.paper)
-}
-
-// Whether this is `before`, once a jet has played the positions up to `end`.
-spec fn Simulator.has_fired(self, before: Simulator, jet: Jet, end: Int) -> Bool {
-  @is_same_pass(before)
-    and @mishaps.misfired == before.mishaps.misfired
-    and @mishaps.spilled == before.mishaps.spilled + jet.spills(end)
-    and @mishaps.doubled == before.mishaps.doubled + jet.doubles(before.paper, end)
-    and every x: Size, row: Size {
-      @paper.has_ink(x, row)
-        == (before.paper.has_ink(x, row) or (jet.hits(x, row) and x - jet.drift < end))
-    }
-}
-
 pub fn Simulator.new(roll: Roll, dead: NozzleSet, design: Frozen<Pattern>) -> Simulator {
+  claim result.paper == Paper(roll, design) and result.fed == 0 and result.mishaps == Mishaps {}
+  claim every nozzle: Nozzle { result.dead.count_of(nozzle) == Int(dead.has(nozzle)) }
+
   played = dots.blank_row(roll.width)
   Simulator { roll, dead: dead.list(), design, paper: Paper(roll, design), played }
 }
 
 pub Simulator is Printer {
   fn sweep(edit self, orders: Sweep) {
+    // Whatever the orders, each drop lands where its nozzle is, or is counted as a mishap.
+    claim @has_swept(old self, orders, head.nozzle_count)
+    claim @mishaps.misfired == old @mishaps.misfired + (old self).drops(orders, @dead)
+
     if orders.direction != @carriage_heading { panic("the carriage is already on that side") }
     if @has_finished_band() { panic("the finished rows haven't been unloaded") }
     if @dead.all(nozzle => orders.turns[nozzle] == 0) {
+      proof @idle_nozzles_drop_nothing(orders, @dead)
       @fire_all(orders)
     } else {
       var obeyed = orders
-      for nozzle in copy @dead {
+      for done, nozzle in copy @dead {
+        invariant identical(self, Simulator {
+          ..old self,
+          played: @played,
+          mishaps: Mishaps { ..old @mishaps, misfired: @mishaps.misfired },
+        })
+
+        invariant @played.size == dots.padded_size(@roll.width)
+        invariant @mishaps.misfired
+          == old @mishaps.misfired + (old self).drops(orders, @dead[..done])
+        invariant obeyed == Sweep { ..orders, turns: obeyed.turns }
+        invariant every other: Nozzle {
+          obeyed.turns[other] == if @dead[..done].has(other) { 0 } else { orders.turns[other] }
+        }
+
         @mishaps.misfired += @count_drops(orders, nozzle)
         obeyed.turns[nozzle] = 0
       }
 
+      proof @same_jets_sweep_alike(obeyed, old self, orders, head.nozzle_count)
       @fire_all(obeyed)
     }
 
     @carriage_heading = if orders.direction is :rightward { :leftward } else { :rightward }
   }
 
-  fn feed(edit self, rows: Size) { @fed += rows }
+  fn feed(edit self, rows: Size) {
+    claim identical(self, Simulator { ..old self, fed: old @fed + rows })
+
+    @fed += rows
+  }
 }
 
 // Shows the paper to `take_band` for each band that the head has left behind, in order, and forgets
@@ -111,13 +113,34 @@ fn Simulator.is_in_register(self, orders: Sweep, column: Column) -> Bool {
 }
 
 fn Simulator.fire_all(edit self, orders: Sweep) {
+  proved require every nozzle in @dead { orders.turns[nozzle] == 0 }
+
+  claim @has_swept(old self, orders, head.nozzle_count)
+  claim @mishaps.misfired == old @mishaps.misfired
+
+  spec before = self
   is_over_paper = @row_under(0) >= 0 and @row_under(head.nozzle_count - 1) < @roll.length
   is_in_register = every column in 0..head.column_count { @is_in_register(orders, column) }
   if is_over_paper and is_in_register and @paper.try_print_all(@row_under(0), orders.turns) {
+    proof before.clean_sweep_hits(orders)
+    proof before.clean_sweep_has_no_mishaps(orders, head.nozzle_count)
     return
   }
 
   for nozzle, turns in orders.turns {
+    invariant @paper.roll == @roll and @paper.design == @design
+    invariant @has_swept(old self, orders, nozzle) and @mishaps.misfired == old @mishaps.misfired
+
+    spec jet = (old self).live_jet(orders, nozzle)
+    prove jet == @jet(orders, nozzle)
+
+    // The nozzles before this one were over other rows.
+    prove every x: Size {
+      jets.is_inked(@paper, x, jet.row) == jets.is_inked((old self).paper, x, jet.row)
+    }
+
+    proof same_row_has_same_doubles(jet, @paper, (old self).paper, @roll.width)
+    proof if turns == 0 { clean_jet_has_no_mishaps(jet, @paper) }
     if turns != 0 { @fire(orders, nozzle) }
   }
 }
@@ -167,4 +190,65 @@ fn Simulator.count_drops(edit self, orders: Sweep, nozzle: Nozzle) -> Int {
   @play(orders, nozzle)
   proof played_turns_are_drops(@played, @jet(orders, nozzle), @played.size * 8)
   dots.count_in(@played, orders.turns[nozzle])
+}
+
+// What a nozzle does in a sweep that starts now.
+spec fn Simulator.jet(self, orders: Sweep, nozzle: Nozzle) -> Jet {
+  jets.jet_of(@roll, @design, @fed, orders, nozzle)
+}
+
+// The same, but a dead nozzle gives no ink.
+spec fn Simulator.live_jet(self, orders: Sweep, nozzle: Int) -> Jet {
+  named = Nozzle.of(nozzle) else 0
+  Jet { ..@jet(orders, named), turns: if @dead.has(named) { 0 } else { orders.turns[named] } }
+}
+
+// Whether nothing has changed but the ink and the mishaps.
+spec fn Simulator.is_same_pass(self, before: Simulator) -> Bool {
+  @roll == before.roll
+    and @design == before.design
+    and @dead == before.dead
+    and @fed == before.fed
+    and @paper.is_same_stretch(before.paper)
+}
+
+// Whether this is `before`, once a jet has played the positions up to `end`.
+spec fn Simulator.has_fired(self, before: Simulator, jet: Jet, end: Int) -> Bool {
+  @is_same_pass(before)
+    and @mishaps.misfired == before.mishaps.misfired
+    and @mishaps.spilled == before.mishaps.spilled + jet.spills(end)
+    and @mishaps.doubled == before.mishaps.doubled + jet.doubles(before.paper, end)
+    and every x: Size, row: Size {
+      @paper.has_ink(x, row)
+        == (before.paper.has_ink(x, row) or (jet.hits(x, row) and x - jet.drift < end))
+    }
+}
+
+// Whether this has the ink, spills and doubles of `before`, and of a sweep's nozzles up to `end`.
+spec fn Simulator.has_swept(self, before: Simulator, orders: Sweep, end: Int) -> Bool {
+  @is_same_pass(before)
+    and @mishaps.spilled == before.mishaps.spilled + before.spills(orders, end)
+    and @mishaps.doubled == before.mishaps.doubled + before.doubles(orders, end)
+    and every x: Size, row: Size {
+      @paper.has_ink(x, row) == (before.paper.has_ink(x, row) or before.hits(orders, end, x, row))
+    }
+}
+
+spec fn Simulator.hits(self, orders: Sweep, end: Int, x: Int, row: Int) -> Bool {
+  any nozzle in 0..end { @live_jet(orders, nozzle).hits(x, row) }
+}
+
+spec fn Simulator.spills(self, orders: Sweep, end: Int) -> Int {
+  if end <= 0 { return 0 }
+  @spills(orders, end - 1) + @live_jet(orders, end - 1).spills(@roll.width)
+}
+
+spec fn Simulator.doubles(self, orders: Sweep, end: Int) -> Int {
+  if end <= 0 { return 0 }
+  @doubles(orders, end - 1) + @live_jet(orders, end - 1).doubles(@paper, @roll.width)
+}
+
+// The drops that a sweep asks of these nozzles.
+spec fn Simulator.drops(self, orders: Sweep, nozzles: [Nozzle]) -> Int {
+  nozzles.sum(nozzle => @jet(orders, nozzle).drops(@roll.width))
 }

@@ -35,3 +35,89 @@ proof fn clean_jet_has_no_mishaps(jet: Jet, paper: Paper) {
 
   prove every end in 0..jet.roll.width + 1 { jet.doubles(paper, end) == 0 }
 }
+
+proof fn same_row_has_same_doubles(jet: Jet, paper: Paper, other: Paper, end: Size) {
+  require every x: Size {
+    jets.is_inked(paper, x, jet.row) == jets.is_inked(other, x, jet.row)
+  }
+
+  claim jet.doubles(paper, end) == jet.doubles(other, end)
+
+  if end > 0 { same_row_has_same_doubles(jet, paper, other, end - 1) }
+}
+
+// Whether each nozzle is over the roll, and would put its dots where the design has them.
+spec fn Simulator.is_on_target(self, orders: Sweep) -> Bool {
+  every nozzle in 0..head.nozzle_count {
+    jet = @live_jet(orders, nozzle)
+    jet.drift == 0
+      and jet.played_row == jet.row
+      and 0 <= jet.row < @roll.length
+      and jet.turns == orders.turns[nozzle]
+  }
+}
+
+proof fn Simulator.clean_sweep_hits(self, orders: Sweep) {
+  require @is_on_target(orders)
+
+  claim every x: Size, row: Size {
+    @hits(orders, head.nozzle_count, x, row)
+      == (head.has_turn(papers.turns_over(orders.turns, row - @row_under(0)), x)
+        and @paper.is_wanted(x, row))
+  } by {
+    nozzle = (row - @row_under(0)) / head.pitch
+    if 0 <= nozzle < head.nozzle_count {
+      prove @hits(orders, head.nozzle_count, x, row) == @live_jet(orders, nozzle).hits(x, row)
+    }
+  }
+}
+
+proof fn Simulator.clean_sweep_has_no_mishaps(self, orders: Sweep, end: Size) {
+  require @is_on_target(orders), end <= head.nozzle_count
+  require every x: Size, row: Size {
+    not (@hits(orders, head.nozzle_count, x, row) and @paper.has_ink(x, row))
+  }
+
+  claim @spills(orders, end) == 0 and @doubles(orders, end) == 0
+
+  if end > 0 {
+    @clean_sweep_has_no_mishaps(orders, end - 1)
+    jet = @live_jet(orders, end - 1)
+    prove every x: Size {
+      if jet.fires(x) {
+        jet.hits(x, jet.row) and @hits(orders, head.nozzle_count, x, jet.row)
+      }
+    }
+
+    clean_jet_has_no_mishaps(jet, @paper)
+  }
+}
+
+proof fn Simulator.same_jets_sweep_alike(
+  self,
+  orders: Sweep,
+  other: Simulator,
+  others: Sweep,
+  end: Size,
+) {
+  require end <= head.nozzle_count, identical(@paper, other.paper)
+  require every nozzle in 0..head.nozzle_count {
+    @live_jet(orders, nozzle) == other.live_jet(others, nozzle)
+  }
+
+  claim @spills(orders, end) == other.spills(others, end)
+  claim @doubles(orders, end) == other.doubles(others, end)
+  claim every x: Size, row: Size {
+    @hits(orders, end, x, row) == other.hits(others, end, x, row)
+  }
+
+  if end > 0 { @same_jets_sweep_alike(orders, other, others, end - 1) }
+}
+
+proof fn Simulator.idle_nozzles_drop_nothing(self, orders: Sweep, nozzles: [Nozzle]) {
+  require every nozzle in nozzles { orders.turns[nozzle] == 0 }
+
+  claim @drops(orders, nozzles) == 0
+
+  prove every nozzle in nozzles { @jet(orders, nozzle).drops(@roll.width) == 0 }
+}

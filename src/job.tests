@@ -1,3 +1,4 @@
+import tasks
 import ./model { Noise, PlainPrinter }
 import ./weave
 
@@ -104,4 +105,24 @@ test "any one kind of mistake spoils a roll, and has its own line" {
 
   expect good.is_perfect() and not bad.is_perfect()
   expect bad.text().contains("\n{line}: 1\n") and bad.text().ends_with("result: spoiled\n")
+}
+
+// A job may hold a few bands' worth, which is far less than a byte for each row of these rolls.
+const memory_limit = 512 << 10
+
+test "a long roll fits in a little memory, whether or not it's spoiled or drawn" {
+  set_time_limit(120s)
+  (length, clogs) = each((4_000_000, List<Int>()), (1_000_000, [17, 80]))
+  (report, picture_size) = tasks.isolated(limits: tasks.Limits { memory: memory_limit }, () => {
+    design = Frozen.of(Noise { width: 8, height: 41, seed: 5 }.pattern())
+    plan = Plan(Roll { width: 8, length }, model.set_of([3]))
+    var size = 0
+    printed = print_roll(plan, design, model.set_of(clogs), paper => {
+      paper.draw_band(rows => { size += rows.size })
+    })
+
+    (printed, size)
+  })
+
+  expect picture_size == length and report.is_perfect() == clogs.is_empty()
 }

@@ -14,6 +14,8 @@ type Draft {
   written: Int = 0,
   partial: List<u8> = [],  // The start of the next block.
 }
+  // However large the file, at most a block of it is held.
+  claim @partial.size <= block_size
 
 // `fill` has to add exactly `size` bytes.
 pub fn save(path: Path, size: Int, fill: fn(fn([u8]) fails io.Error) fails io.Error)

@@ -224,22 +224,49 @@ pub fn Paper.draw_row(self, row: Size, edit ink: [u8]) {
 
 // Passes on the next band's ink as the rows of a P4 file, one or more at a time.
 pub fn Paper.draw_band<E>(self, take_rows: fn([u8]) fails E) fails E {
+  // Each piece starts where the one before ended, and together they're the whole band.
+  claim before Paper.pass_on(_, first, _, _, _) { has_reached(@first_row, first) }
+  claim if succeeds { has_reached(@first_row, @band_end()) }
+
   row_size = dots.bytes_for(@roll.width)
   var row = @first_row
   if @design.width == @roll.width and @is_band_whole() {
     while row < @band_end() {
+      invariant @first_row <= row <= @band_end() and has_reached(@first_row, row)
+
       rows = @design.rows_from(row, @band_end() - row)
-      take_rows(rows)
-      row += rows.size / row_size
+      row = @pass_on(row, rows.size / row_size, rows, take_rows)
     }
   } else {
     var ink = dots.blank_row(@roll.width)
     while row < @band_end() {
+      invariant @first_row <= row <= @band_end() and has_reached(@first_row, row)
+
       @draw_row(row, edit ink)
-      take_rows(ink[..row_size])
-      row += 1
+      row = @pass_on(row, 1, ink[..row_size], take_rows)
     }
   }
+}
+
+// Passes on so many rows from `first`, and returns the row after them.
+fn Paper.pass_on<E>(self, first: Size, count: Size, rows: [u8], take_rows: fn([u8]) fails E) -> Size
+    fails E {
+  // The picture has just the ink that's on the paper.
+  proved require first + count <= @band_end(), rows.size == count * dots.bytes_for(@roll.width)
+  proved require every i in 0..count {
+    every x: Size {
+      dots.dot_at(pattern.row_of(rows, @roll.width, i), x) == @has_ink(x, first + i)
+    }
+  }
+
+  claim if succeeds { result == first + count }
+
+  take_rows(rows)
+  first + count
+}
+
+spec fn has_reached(start: Int, row: Int) -> Bool {
+  (not Paper.pass_on called and row == start) or (last Paper.pass_on returned next and next == row)
 }
 
 // The flaws of the rows that are gone, and of the next band too.

@@ -11,7 +11,8 @@ pub type Pattern { pub readonly width: Extent, pub readonly height: Extent, rows
   claim @rows.size == @height * dots.bytes_for(@width)
   claim every row in 0..@height { dots.ends_by(row_of(@rows, @width, row), @width) }
 
-spec fn row_of(rows: [u8], width: Extent, row: Int) -> [u8] {
+// One of the rows of a P4 file.
+pub spec fn row_of(rows: [u8], width: Extent, row: Int) -> [u8] {
   row_size = dots.bytes_for(width)
   if 0 <= row and (row + 1) * row_size <= rows.size {
     rows[row * row_size..(row + 1) * row_size]
@@ -76,9 +77,24 @@ pub fn Pattern.row(self, row: Int) -> [u8] {
 
 // As many of the `count` rows from this one as come before the design starts again.
 pub fn Pattern.rows_from(self, row: Size, count: Size) -> [u8] {
+  spec taken = min(count, @height - row % @height)
+  claim result.size == taken * dots.bytes_for(@width)
+  claim every i in 0..taken {
+    every x: Size {
+      dots.dot_at(row_of(result, @width, i), x) == (x < @width and @has_dot(x, row + i))
+    }
+  }
+
   first = row % @height
   row_size = dots.bytes_for(@width)
-  @rows[first * row_size..min(first + count, @height) * row_size]
+  rows = @rows[first * row_size..min(first + count, @height) * row_size]
+  prove every i in 0..taken {
+    row_of(rows, @width, i) == row_of(@rows, @width, (row + i) % @height)
+  } by {
+    remainder_of(row / @height, @height, first + i)
+  }
+
+  rows
 }
 
 spec fn Pattern.dots_across(self, width: Int, row: Int) -> Int {

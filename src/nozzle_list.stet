@@ -46,3 +46,17 @@ test "anything else is refused" {
   bad = each("252", "-1", "1-252", "5-4", "1-", "1,,2", "1,", "1-2-3", "1 2", "x", "9".repeat(30))
   expect NozzleList.read(bad) is none
 }
+
+// A nozzle that was lost in reading would be fired, and no claim covers the reading.
+test "any lists name just the nozzles in their ranges" (lists: List<List<(Nozzle, Nozzle)>>) {
+  parsed = lists.map(ranges => {
+    items = ranges.map(((a, b)) => if a == b { "{a}" } else { "{min(a, b)}-{max(a, b)}" })
+    NozzleList.read(items.join(",")) else panic("a good list was refused")
+  })
+
+  named = union(parsed)
+  for nozzle in 0..252 {
+    expect named.has(nozzle)
+      == lists.any(ranges => ranges.any(((a, b)) => min(a, b) <= nozzle <= max(a, b)))
+  }
+}

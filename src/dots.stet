@@ -96,8 +96,6 @@ pub simd fn count_in(row: [u8], turns: Turns) -> Int {
   mask = word_mask(turns)
   var count = 0
   for word in 0..row.size / 8 {
-    invariant count == dots_in_turns(row, turns, word * 64)
-
     proof word_adds_its_ones(row, word, turns)
     count += (row.load_le64(word * 8) & mask).count_ones()
   }
@@ -124,9 +122,6 @@ pub simd fn keep(edit row: [u8], turns: Turns) {
     row.store_le64(word * 8, row.load_le64(word * 8) & mask)
     proof le_word_has_dots(row, word)
     prove row.load_le64(word * 8) == before.load_le64(word * 8) & mask
-    prove every x in word * 64..word * 64 + 64 {
-      dot_at(row, x) == (dot_at(before, x) and head.has_turn(turns, x))
-    }
 
     prove every x: Size {
       if x / 64 != word { dot_at(row, x) == dot_at(before, x) }
@@ -160,7 +155,6 @@ pub fn tile(repeat: [u8], period: Size, width: Size, edit row: [u8]) {
     invariant filled > 0 and filled % period == 0 and is_tiled_to(row, repeat, period, filled)
 
     spec before = row
-    prove ends_by(row, filled)
     if filled % 8 == 0 {
       row.copy_items(0, filled / 8, min(filled / 8, row.size - filled / 8))
       prove is_doubled(row, before, filled)
@@ -168,7 +162,7 @@ pub fn tile(repeat: [u8], period: Size, width: Size, edit row: [u8]) {
       repeat_bits(edit row, filled)
     }
 
-    proof doubling_tiles(row, before, repeat, period, filled)
+    // What's there is a whole number of repeats, so its copy carries the pattern on.
     proof whole_repeats_line_up(period, filled)
     filled *= 2
   }
@@ -191,13 +185,11 @@ fn tile_word(repeat: [u8], period: Size, width: Size) -> u64 {
 
     proof shifts_move_dots(word, filled)
     proof or_joins_dots(word, word >> filled)
+
+    // As in `tile`, the copy carries the pattern on.
     proof whole_repeats_line_up(period, filled)
     word |= word >> filled
     filled *= 2
-  }
-
-  prove every x in 0..64 {
-    be_has(word & (u64.max_value() <<% (64 - width)), x) == (x < width and be_has(word, x))
   }
 
   word & (u64.max_value() <<% (64 - width))
@@ -222,7 +214,6 @@ fn repeat_bits(edit row: [u8], filled: Size) {
 
     word = row.load_be64(index * 8)
     proof be_word_has_dots(row, index)
-    prove every k in 0..64 { be_has(word, k) == dot_at(old row, index * 64 + k) }
     proof shifts_move_dots(word, shift)
     at = start + index * 8
     add_word(edit row, at, word >> shift)
@@ -242,7 +233,4 @@ inline fn add_word(edit row: [u8], at: Size, word: u64) {
   proof or_joins_dots(row.load_be64(at), word)
   row.store_be64(at, row.load_be64(at) | word)
   proof be_word_has_dots(row, at / 8)
-  prove every x: Size {
-    if x / 64 != at / 8 { dot_at(row, x) == dot_at(old row, x) }
-  }
 }

@@ -45,8 +45,6 @@ pub fn Inspector.check_next_band(edit self, paper: Paper) {
   if paper.first_row != @flaws.rows { panic("a band was skipped") }
   if not paper.is_band_whole() {
     for row in paper.first_row..paper.band_end() {
-      invariant @roll == old @roll and @design == old @design
-      invariant @inked.size == @expected.size == dots.padded_size(@roll.width)
       invariant has_flaws_of(@flaws, old @flaws, paper, row)
 
       if paper.is_row_whole(row) {
@@ -62,8 +60,6 @@ pub fn Inspector.check_next_band(edit self, paper: Paper) {
   } else {
     prove every row in paper.first_row..paper.band_end() {
       paper.missing_in(row) == 0 and paper.stray_in(row) == 0
-    } by {
-      right_row_has_no_flaws(paper, row)
     }
   }
 

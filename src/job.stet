@@ -82,9 +82,6 @@ fn unload<E>(edit printer: Simulator, edit inspection: Inspector, take_band: fn(
   claim printer.paper.has_rest_of(old printer.paper)
 
   printer.unload(paper => {
-    invariant has_kept_up(inspection, printer.paper)
-    invariant printer.paper.has_rest_of(old printer.paper)
-
     inspection.check_next_band(paper)
     take_band(paper)
   })

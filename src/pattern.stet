@@ -40,7 +40,6 @@ pub fn Pattern.new(width: Extent, height: Extent, take rows: List<u8>) -> Patter
   var trimmed = rows
   if width % 8 != 0 {
     for row in 0..height {
-      invariant trimmed.size == (old rows).size
       invariant every other in 0..height {
         every x: Size {
           dots.dot_at(row_of(trimmed, width, other), x)

@@ -54,19 +54,8 @@ pub Simulator is Printer {
     } else {
       var obeyed = orders
       for done, nozzle in copy @dead {
-        invariant identical(self, Simulator {
-          ..old self,
-          played: @played,
-          mishaps: Mishaps { ..old @mishaps, misfired: @mishaps.misfired },
-        })
-
-        invariant @played.size == dots.padded_size(@roll.width)
         invariant @mishaps.misfired
           == old @mishaps.misfired + (old self).drops(orders, @dead[..done])
-        invariant obeyed == Sweep { ..orders, turns: obeyed.turns }
-        invariant every other: Nozzle {
-          obeyed.turns[other] == if @dead[..done].has(other) { 0 } else { orders.turns[other] }
-        }
 
         @mishaps.misfired += @count_drops(orders, nozzle)
         obeyed.turns[nozzle] = 0
@@ -128,7 +117,6 @@ fn Simulator.fire_all(edit self, orders: Sweep) {
   }
 
   for nozzle, turns in orders.turns {
-    invariant @paper.roll == @roll and @paper.design == @design
     invariant @has_swept(old self, orders, nozzle) and @mishaps.misfired == old @mishaps.misfired
 
     spec jet = (old self).live_jet(orders, nozzle)

@@ -70,15 +70,6 @@ proof fn whole_repeats_line_up(period: Size, filled: Size) {
   }
 }
 
-proof fn doubling_tiles(row: [u8], before: [u8], repeat: [u8], period: Size, filled: Size) {
-  require is_tiled_to(before, repeat, period, filled), filled % period == 0
-  require is_doubled(row, before, filled), row.size <= 1 << 48
-
-  claim is_tiled_to(row, repeat, period, filled * 2)
-
-  whole_repeats_line_up(period, filled)
-}
-
 proof fn shifts_move_dots(word: u64, shift: Int) {
   require 0 < shift < 64
 
@@ -123,12 +114,7 @@ proof fn picked_dots_add_up(row: [u8], word: Int, turns: Turns, picked: u64, cou
   claim dots_in_turns(row, turns, word * 64 + count)
     == dots_in_turns(row, turns, word * 64) + range_list(0, count).count(k => be_has(picked, k))
 
-  if count > 0 {
-    picked_dots_add_up(row, word, turns, picked, count - 1)
-    prove (word * 64 + count - 1) % 64 == count - 1
-    prove dots_in_turns(row, turns, word * 64 + count)
-      == dots_in_turns(row, turns, word * 64 + count - 1) + Int(be_has(picked, count - 1))
-  }
+  if count > 0 { picked_dots_add_up(row, word, turns, picked, count - 1) }
 }
 
 proof fn every_turn_has_all(row: [u8], end: Int) {

@@ -37,11 +37,6 @@ pub proof fn every_dot_is_played(sweeps: [Sweep], plan: Plan, x: Size, row: Size
   }
 
   plans.every_dot_is_assigned(plan, x, row)
-  prove every pass in 0..sweeps.size {
-    every nozzle: Nozzle {
-      if plan.assigns(pass, nozzle, x, row) { plays(sweeps[pass], nozzle, x, row) }
-    }
-  }
 }
 
 // No dot is played twice, by two nozzles or in two passes.

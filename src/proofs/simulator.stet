@@ -64,11 +64,6 @@ proof fn Simulator.clean_sweep_hits(self, orders: Sweep) {
     @hits(orders, head.nozzle_count, x, row)
       == (head.has_turn(papers.turns_over(orders.turns, row - @row_under(0)), x)
         and @paper.is_wanted(x, row))
-  } by {
-    nozzle = (row - @row_under(0)) / head.pitch
-    if 0 <= nozzle < head.nozzle_count {
-      prove @hits(orders, head.nozzle_count, x, row) == @live_jet(orders, nozzle).hits(x, row)
-    }
   }
 }
 
@@ -83,11 +78,6 @@ proof fn Simulator.clean_sweep_has_no_mishaps(self, orders: Sweep, end: Size) {
   if end > 0 {
     @clean_sweep_has_no_mishaps(orders, end - 1)
     jet = @live_jet(orders, end - 1)
-    prove every x: Size {
-      if jet.fires(x) {
-        jet.hits(x, jet.row) and @hits(orders, head.nozzle_count, x, jet.row)
-      }
-    }
 
     clean_jet_has_no_mishaps(jet, @paper)
   }

@@ -51,3 +51,13 @@ test "smudged rows are kept until their band is cut, and no longer" {
     expect paper.smudged.size == rows_held - rows_in_band
   }
 }
+
+// The claims allow this shortcut to refuse every sweep, which would only show as lost speed.
+test "a sweep that lands on no ink is printed all at once" {
+  first_row = each(0, 1, 4, 1259)
+  var paper = blank_paper(9)
+  expect paper.try_print_all(first_row, [0xff; 252])
+  expect not paper.try_print_all(first_row, [0x180; 252])
+  expect paper.try_print_all(first_row, [~u64(0xff); 252])
+  expect paper.is_row_whole(first_row) and paper.is_row_whole(first_row + 1255)
+}

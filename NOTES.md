@@ -8,6 +8,9 @@
 - May the printer hold the pattern, and be told which rows to play? SPEC.md leaves the firing format
   to the builder, so it's taken that it may. Every pass is still sent and simulated, even where the
   job repeats itself, since SPEC.md asks for a printer to be driven.
+- Does "a few hundred million dot positions in seconds" cover any shape and any clogs? It's taken
+  that it's about ordinary rolls. A ribbon 1 dot wide and 300 million long takes under a second, but
+  about 19 with all 252 nozzles clogged, since every spoiled row is drawn and compared.
 
 ## Rules that must always hold
 1. Every dot of the pattern lands exactly once, in its proper place, even at the roll's two ends.

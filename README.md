@@ -67,25 +67,47 @@ takes time by the row, whatever the width, and saving goes at the disk's speed. 
 | 65,536 by 1,000,000 | 66 billion | 0.005 s | 0.6 MB |
 | 1 by 300,000,000, the slowest shape | 300 million | 0.8 s | 0.6 MB |
 | Standard, with every nozzle clogged | 743 million | 0.2 s | 0.6 MB |
+| 1 by 300,000,000, with every nozzle clogged | 300 million | 19 s | 0.6 MB |
 
 ## What's checked
-**Proved,** for every roll and every set of dead nozzles:
-- No pass that the driver sends lets a dead nozzle fire anywhere.
-- An accepted job's plan gives every position on the roll, including its two ends, to exactly one
-  nozzle in exactly one pass, and that nozzle is healthy. So a job with a row that no healthy nozzle
-  crosses is never accepted.
-- A job is only refused for its dead nozzles if the roll has such a row.
-- With the delay that's worked out for a column, it's over each dot as it plays it, in either
-  direction.
+**Proved,** for every roll, pattern and set of dead nozzles. The longer proofs are in src/proofs/.
+- **Dead nozzles.** The plan's dead nozzles are just those in any `--dead` list, and no pass lets one
+  of them fire.
+- **Refusals.** A job with a row that no healthy nozzle crosses is never accepted. A job is only
+  refused for its dead nozzles if the roll has such a row, and by then nothing is printed or saved.
+- **Every dot lands once.** The printer is sent each of the job's passes, in order, with the paper fed
+  to match. Those passes give every position on the roll, including its two ends, to exactly one
+  nozzle in exactly one pass. That nozzle plays the row that it's over, and is over each dot as it
+  plays it. A nozzle that's off the end of the roll never fires.
+- **The simulator.** Whatever a sweep's orders, it adds just the ink that following each drop would
+  (src/jet.stet), and counts every doubled, spilled and misfired drop.
+- **Tiling.** A tiled row has the pattern's dots, repeated from the roll's left edge and first row,
+  and no others. The printer and the inspector share that code, and whole rows aren't drawn to be
+  compared, so it's these proofs and not each run that vouch for them.
+- **The report's counts.** Dots in the pattern, missing dots and stray dots are what a count of every
+  position on the whole roll gives. That includes the rows and bands that the inspector skips as
+  whole. A roll is perfect just when all five counts of faults are 0, and no other job exits with 0.
+- **The picture.** Each band's rows are handed over once, in order, with just the ink that's on them.
+  A saved draft only takes the file's place after it has been synced.
+- **Rows held.** At most 2,515 rows are ever held dot by dot, each no wider than the padded roll.
+  Saving holds at most one 128 KB block.
+
+**Where the proofs stop:**
+- They start from the pattern and the nozzle lists as they were read, and end at the report's numbers
+  and the picture's rows.
+- They're about calls that return, so they don't rule out a panic or say how long a job takes.
+- They take as given the head's measurements and motion in src/head.stet, and the order of the bits
+  in a row, a set of nozzles and a nozzle's turns.
 
 **Only tested:**
-- That the passes follow the plan and use those delays, so that every dot lands once and no ink lands
-  elsewhere. Tests follow each drop on a slow, plain printer, and a script compares full-size rolls
-  byte for byte with its own tiling.
-- The simulator, the inspector, tiling and counting the pattern's dots, and reading patterns, each
-  against a plain version.
-- Reading nozzle lists, the report's text, and saving a picture whole or not at all.
+- Those measurements and that order. Tests follow each drop on a slow, plain printer that has its
+  own, and a script compares full-size rolls byte for byte with its own tiling.
+- Reading patterns, against a plain reader, and reading options and nozzle lists.
+- The report's text, the place of the first flaw, and the exit codes other than 0.
+- The picture's header, and saving it whole or not at all.
+- That a whole job's memory stays flat. A test prints millions of rows under a limit of 512 KB, with
+  and without clogs. That leaves out reading the pattern and writing the file.
+- Speed. The script only fails if a roll takes 30 seconds.
 
-**Checked on every run:** each row got all of its own dots of the pattern and no others, and every
-doubled, spilled or misfired drop is counted. Any such fault spoils the roll. The printer and the
-inspector tile the pattern with the same code, so a run doesn't check the tiling.
+**Checked on every run:** that the carriage goes each way in turn, and that a draft of the picture has
+the size that its header gives. The program panics if not.

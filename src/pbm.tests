@@ -33,6 +33,11 @@ test "bits that look like a blank or a comment are still dots" {
   expect rows_of("P4 8 3\n\n# ") == [[0x0a], [0x23], [0x20]]
 }
 
+test "a P4 header that ends in CR LF is refused, even if the last row looks like a blank" {
+  last_row = u8(each(0b0100_0000, 0b0010_0000))
+  expect decode(concat(["P4\r\n3 2\r\n", [0b1100_0000, last_row]])) fails :too_long
+}
+
 test "a row can take several words, and repeats down the roll" {
   picture = decode("P1 65 2\n1{"0".repeat(63)}1\n{"1".repeat(65)}")
   expect picture.row(each(0, 2, 1000, -2, 1 << 40)) == [0x80, 0, 0, 0, 0, 0, 0, 0, 0x80]

@@ -38,6 +38,31 @@ test "a P4 header that ends in CR LF is refused, even if the last row looks like
   expect decode(concat(["P4\r\n3 2\r\n", [0b1100_0000, last_row]])) fails :too_long
 }
 
+type LookAlike = Int where 0 <= it < 8
+
+// Each of these is a row of eight dots. Most are blanks too.
+const look_alikes = [u8(' '), '\t', '\r', '\n', 0x0b, 0x0c, '#', 0xc0]
+
+test "blanks around a P4 file's rows never shift its dots" (
+  first: LookAlike,
+  others: List<LookAlike>,
+  piece_size: PieceSize,
+) {
+  rows = concat([[look_alikes[first]], others.map(i => look_alikes[i])])
+  for line_end in ["\n", "\r\n", " \n", " \t\r\n", "\n\n", "\r\n\r\n", "#c\n\n"] {
+    for padding in ["", "\n", "\r\n"] {
+      file = concat(["P4 8 {rows.size}", line_end, rows, padding])
+      picture = decode(file, piece_size) catch _ {
+        // A file may only be refused if it breaks the format, and its start is in doubt.
+        expect line_end != "\n" or (padding != "" and rows[0] is not '#' | 0xc0)
+        continue
+      }
+
+      expect picture == Pattern(8, rows.size, rows)
+    }
+  }
+}
+
 test "a row can take several words, and repeats down the roll" {
   picture = decode("P1 65 2\n1{"0".repeat(63)}1\n{"1".repeat(65)}")
   expect picture.row(each(0, 2, 1000, -2, 1 << 40)) == [0x80, 0, 0, 0, 0, 0, 0, 0, 0x80]

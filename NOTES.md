@@ -27,6 +27,8 @@
 - A roll under 63 rows long isn't crossed by every nozzle, and the ones that miss it can't stop it.
 - `--dead` and `--clogged` can be repeated, and their lists add up. An empty list names no nozzle.
 - A pattern file holds one picture. One with anything but blanks or P1 comments after it is refused.
+- A P4 file with blanks after its rows is refused too if the rows start with what looks like a blank
+  line, as when its header ends in CR LF. There's no telling which end has the spare bytes.
 - A pattern file that changes while it's read is read again, and refused if that happens three times.
 - A spoiled roll's picture is still saved. A refused job leaves `--out` alone, and `--out` may not
   be the pattern or a pipe.

@@ -134,7 +134,16 @@ fn Bits.add(edit self, piece: [u8]) fails Damage {
   size = min(piece.size, @bytes_left)
   @rows.extend(piece[..size])
   @bytes_left -= size
-  if piece.skip(size, blanks) < piece.size { fail :too_long }
+  if size == piece.size { return }
+
+  // Blanks may follow the rows, unless they could be the last dots of rows that start later.
+  if piece.skip(size, blanks) < piece.size or starts_with_blank_line(@rows) { fail :too_long }
+}
+
+// Such a line could be the rest of the header's, as when that ends in CR LF.
+fn starts_with_blank_line(rows: [u8]) -> Bool {
+  end = rows.skip(0, blanks)
+  end == rows.size or rows[..end].has('\n')
 }
 
 // Reads digits and blanks up to the first other byte, and returns how many bytes that was.

@@ -31,6 +31,7 @@ test "both kinds of file, worked by hand" {
 
 test "bits that look like a blank or a comment are still dots" {
   expect rows_of("P4 8 3\n\n# ") == [[0x0a], [0x23], [0x20]]
+  expect rows_of("P4 8 3\n #\n\n") == [[0x20], [0x23], [0x0a]]
 }
 
 test "a P4 header that ends in CR LF is refused, even if the last row looks like a blank" {

@@ -40,6 +40,8 @@ fn decode_bits(body: [u8], width: Extent, height: Extent) -> Pattern fails Damag
   row_size = width.ceil_div(8)
   if body.size / row_size < height { fail :too_short }
   if body.skip(row_size * height, blanks) < body.size { fail :too_long }
+  (first_line, _) = body.cut('\n')
+  if body.size > row_size * height and first_line.all(byte => blanks.has(byte)) { fail :too_long }
   model.draw(width, height, (x, row) => (body[row * row_size + x / 8] >> (7 - x % 8)) & 1 == 1)
 }
 

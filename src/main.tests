@@ -1,4 +1,5 @@
 // These tests run the real main on a simulated machine.
+import sim
 import server/scenarios {
   CommandResult, check_all_or_nothing, read_file_bytes, run_command, start_command, write_file,
 }
@@ -67,6 +68,28 @@ test "bad input exits with 2, and says what's wrong" with scenarios {
   with_tool(() => {
     refused = run_command(arguments)
     expect refused.exit_code == 2 and refused.stdout == "" and refused.stderr.contains(message)
+  })
+}
+
+// Runs the small job, and rewrites its pattern in place just before its nth file operation. It's
+// none if the job had ended by then.
+fn run_with_rewrite(operation: Int, contents: [u8]) -> CommandResult? {
+  (ran, rewrite) = sim.pause_at_file_operation(
+    operation,
+    1m,
+    () => run_command(small_job),
+    _ => write_file("steps.pbm", contents),
+  )
+
+  if rewrite is none { return none }
+  ran
+}
+
+test "a pattern that's rewritten at greater length while it's read isn't refused" with scenarios {
+  with_tool(() => {
+    write_file("steps.pbm", "P1 1 1 1")
+    ran = run_with_rewrite(each(1..=12), "P1 3 2 110 001") else return
+    expect ran.stderr == "" and ran.exit_code == 0
   })
 }
 

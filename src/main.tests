@@ -93,6 +93,27 @@ test "a pattern that's rewritten at greater length while it's read isn't refused
   })
 }
 
+// Good and damaged files. No two are the same size, so a change shows however coarse the clock is.
+const versions = ["", "P1 1 1 1", "P4 8 2 ab", "P1 3 2 110", "P1 2 2 1x01", "P1 3 2 110 001"]
+
+test "a pattern that's rewritten is judged as the old file or the new one" with scenarios {
+  (before, after) = (each(versions), each(versions))
+  with_tool(() => {
+    outcomes = [before, after].map(contents => {
+      write_file("steps.pbm", contents)
+      run_command(small_job)
+    })
+
+    var operation = 1
+    loop {
+      write_file("steps.pbm", before)
+      ran = run_with_rewrite(operation, after) else break
+      expect outcomes.has(ran)
+      operation += 1
+    }
+  })
+}
+
 test "the picture shows what landed, and not what should have" with scenarios {
   (fault, first_row) = each(
     ("--dead 62", [u8(0b1101_1011), 0b0100_0000]),

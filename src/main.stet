@@ -48,19 +48,28 @@ fn decode(input: io.File, size: Size) -> Pattern {
   decoder.finish()
 }
 
+type Reading = picture(Pattern) | damaged(pbm.Damage)
+
+// A mix of two good files can look damaged, so damage only counts if the file hasn't changed.
+fn decode_unchanged(input: io.File) -> Pattern {
+  reading = input.fail_if_changed(() => {
+    Reading.picture(decode(input, input.size())) catch pbm.Damage(damage) { :damaged(damage) }
+  })
+
+  match take reading {
+    :picture(design) => design
+    :damaged(damage) => fail damage
+  }
+}
+
 fn read_pattern(path: Path) -> Pattern {
   input = io.open(path)
   if input.stat().kind is not :file { return decode(input, 0) }
   for _ in 1..max_reads {
-    return input.fail_if_changed(() => decode(input, input.size())) catch io.Error {
-      reason: :changed | :busy,
-      ..,
-    } {
-      continue
-    }
+    return decode_unchanged(input) catch io.Error { reason: :changed | :busy, .. } { continue }
   }
 
-  input.fail_if_changed(() => decode(input, input.size()))
+  decode_unchanged(input)
 }
 
 fn read_design(file: cli.File) -> Pattern fails Failure {

@@ -1,5 +1,6 @@
 // These tests run the real main on a simulated machine.
 import sim
+import system { Disk, FakeDisk }
 import server/scenarios {
   CommandResult, check_all_or_nothing, read_file_bytes, run_command, start_command, write_file,
 }
@@ -112,6 +113,15 @@ test "a pattern that's rewritten is judged as the old file or the new one" with 
       operation += 1
     }
   })
+}
+
+test "a pattern that keeps changing is given up on at the third read"
+    with Fs, Disk, FileInfo, FileControl = FakeDisk.new() {
+  Fs.write_file("dot.pbm", "P1 1 1 1")
+  for _ in 0..2 { Disk.read_at_yielding.answer_next(:failed(:busy)) }
+  expect read_pattern("dot.pbm") == Pattern(1, 1, [0x80])
+  for _ in 0..3 { Disk.read_at_yielding.answer_next(:failed(:busy)) }
+  expect read_pattern("dot.pbm") fails io.Error { reason: :busy, .. }
 }
 
 test "the picture shows what landed, and not what should have" with scenarios {

@@ -46,5 +46,11 @@ cmp saves/roll.pbm saves/linked.pbm
 test "$(ls -A saves | wc -l)" -eq 3
 expect_exit 0 "$PROGRAM" steps.pbm --length 3000 --out /dev/null
 
+# Ctrl-C ends a save that would take hours, and leaves nothing behind.
+mkdir stopped
+expect_exit 130 timeout --preserve-status -s INT -k 20 1 \
+  "$PROGRAM" steps.pbm --width 1 --length 100000000000 --clogged 0-251 --out stopped/roll.pbm
+test -z "$(ls -A stopped)" || { echo "Ctrl-C left $(ls -A stopped)"; exit 1; }
+
 expect_exit 0 "$PROGRAM" --help
 expect_text out usage

@@ -1,8 +1,10 @@
 // These tests run the real main on a simulated machine.
 import sim
 import system { Disk, FakeDisk }
+import unix
 import server/scenarios {
-  CommandResult, check_all_or_nothing, read_file_bytes, run_command, start_command, write_file,
+  CommandResult, check_all_or_nothing, main_host, read_file_bytes, run_command, start_command,
+  write_file,
 }
 
 fn with_tool(scene: fn()) {
@@ -169,6 +171,34 @@ test "so is a picture of several blocks" with scenarios {
   with_tool(() => {
     write_file("roll.pbm", "an older picture")
     check_all_or_nothing("steps.pbm --width 65536 --length 33 --out roll.pbm")
+  })
+}
+
+fn all_files() -> Map<Text, List<u8>> { main_host().edit_disk(disk => copy disk.files) }
+
+test "a job that's told to stop leaves the old picture or the new one, and no more" with scenarios {
+  signal = each(unix.SignalKind.int, :term, :hup)
+  command = "steps.pbm --width 800 --length 3000 --out roll.pbm"
+  with_tool(() => {
+    _ = run_command(command)
+    finished = all_files()
+    var operation = 1
+    loop {
+      write_file("roll.pbm", "an older picture")
+      untouched = all_files()
+      process = start_command(command)
+      (exit_code, sent) = sim.pause_at_file_operation(
+        operation,
+        1m,
+        () => process.wait_for_exit(1m),
+        _ => process.signal(signal),
+      )
+
+      expect all_files().keys().sorted() == finished.keys().sorted()
+      expect all_files() == finished or (all_files() == untouched and exit_code != 0)
+      if sent is none { break }
+      operation += 1
+    }
   })
 }
 

@@ -32,3 +32,5 @@
 - A pattern file that changes while it's read is read again, and refused if that happens three times.
 - A spoiled roll's picture is still saved. A refused job leaves `--out` alone, and `--out` may not
   be the pattern or a pipe.
+- Ctrl-C, SIGTERM or SIGHUP during a save removes the hidden draft beside `--out`. After SIGKILL, a
+  second Ctrl-C or a disk that stalls for 5 seconds, it stays until that name is next saved.

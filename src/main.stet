@@ -1,7 +1,9 @@
 // The `wallpaper` command. Only this module and ./saving touch files or print.
 import cli
 import io
+import sockets { Signals }
 import system
+import tasks
 import ./device { Printer }
 import ./head { Length, Nozzle, NozzleSet, Roll, Width }
 import ./job
@@ -85,7 +87,10 @@ fn read_design(file: cli.File) -> Pattern fails Failure {
   }
 }
 
-// The picture is written as the rows come, and only replaces `out` once it's whole.
+const time_to_clean_up = 5s
+
+// The picture is written as the rows come, and only replaces `out` once it's whole. A signal to
+// stop fails the save, so that its draft is removed, and the program then ends by that signal.
 fn print_and_save(
   plan: Plan,
   design: Frozen<Pattern>,
@@ -93,11 +98,18 @@ fn print_and_save(
   out: Path,
 ) -> job.Report {
   var report: job.Report? = none
-  saving.save(out, pbm.file_size(plan.roll.width, plan.roll.length), add => {
-    add(pbm.header(plan.roll.width, plan.roll.length))
-    report = job.print_roll(plan, design, clogged, paper => paper.draw_band(add))
+  (_, received) = sockets.until_signal([:int, :term, :hup], time_to_clean_up, () => {
+    saving.save(out, pbm.file_size(plan.roll.width, plan.roll.length), add => {
+      add(pbm.header(plan.roll.width, plan.roll.length))
+      report = job.print_roll(plan, design, clogged, paper => {
+        if not tasks.yield_now() { fail io.error(out, :canceled) }
+        paper.draw_band(add)
+      })
+    })
   })
 
+  // This one came too late to stop the save.
+  if received is some(signal) { Signals.exit_with_signal(signal) }
   report else panic("a save that succeeds has run its closure")
 }
 

@@ -65,3 +65,9 @@ test "one flaw is found in a band that's otherwise whole" {
     first_flaw: Position { row: flawed_row, x },
   }
 }
+
+test "the largest roll's dots are counted" {
+  solid = model.draw(1, 1, (_, _) => true)
+  findings = Inspector(Roll { width: 65_536, length: 1 << 56 }, solid).findings()
+  expect "{findings.wanted}" == "4722366482869645213696"
+}

@@ -71,3 +71,15 @@ test "the largest roll's dots are counted" {
   findings = Inspector(Roll { width: 65_536, length: 1 << 56 }, solid).findings()
   expect "{findings.wanted}" == "4722366482869645213696"
 }
+
+test "any roll's dots are counted, whatever its size" (roll: Roll) {
+  corner = model.draw(2, 3, (x, row) => x > 0 or row > 0)
+  gaps = i128(roll.width.ceil_div(2)) * roll.length.ceil_div(3)
+  expect Inspector(roll, corner).findings().wanted == i128(roll.width) * roll.length - gaps
+}
+
+test "flaws are counted past the largest Int" {
+  var flaws = Findings { missing: Int.max_value(), stray: Int.max_value() }
+  flaws.note_flaws(0, [0x0f; 8], [0xf0; 8])
+  expect flaws.missing - 32 == Int.max_value() and flaws.stray - 32 == Int.max_value()
+}

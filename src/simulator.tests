@@ -117,6 +117,23 @@ test "a sweep that's in register lands once, and is doubled if it's repeated" {
   expect outcome == expected_outcome(plain, roll, NozzleSet {}) and outcome.mishaps.doubled > 0
 }
 
+test "mishaps are counted past the largest Int" {
+  solid = Frozen.of(model.draw(1, 1, (_, _) => true))
+  most = Int.max_value()
+  var simulator = Simulator(Roll { width: 1, length: 1 }, model.set_of([0]), solid)
+  simulator.mishaps = Mishaps { doubled: most, spilled: most, misfired: most }
+
+  // Only nozzle 251 is over the paper.
+  orders = Sweep { direction: :rightward, first_row: -1255, delays: [0; 4], turns: [1; 252] }
+  with Printer = edit simulator {
+    Printer.sweep(orders)
+    Printer.sweep(Sweep { ..orders, direction: :leftward, delays: [57; 4] })
+  }
+
+  Mishaps { doubled, spilled, misfired } = simulator.mishaps
+  expect doubled - 1 == most and spilled - 500 == most and misfired - 2 == most
+}
+
 fn feed_and_sweep(rows: Size, orders: Sweep) {
   Printer.feed(rows)
   Printer.sweep(orders)

@@ -35,6 +35,9 @@ pub type Width = Int where 1 <= it <= max_width
 pub type Length = Int where 1 <= it <= 1 << 56
 pub data Roll { width: Width, length: Length }
 
+// A count of dots or drops over a whole roll, which can have more positions than an Int can count.
+pub type Tally = i128
+
 // How many dots a column is to the right of column 0.
 pub table column_offset(column: Column) -> Size {
   0    => 0

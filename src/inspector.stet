@@ -2,7 +2,7 @@
 part proofs/inspector
 
 import ./dots
-import ./head { Roll }
+import ./head { Roll, Tally }
 import ./paper { Paper }
 import ./pattern { Pattern }
 
@@ -10,9 +10,9 @@ pub data Position { row: Size, x: Size }
 
 pub data Findings {
   rows: Size = 0,
-  wanted: Int = 0,   // The dots that the design has on the whole roll.
-  missing: Int = 0,  // Those of them that have no ink.
-  stray: Int = 0,    // The other positions that have ink.
+  wanted: Tally = 0,   // The dots that the design has on the whole roll.
+  missing: Tally = 0,  // Those of them that have no ink.
+  stray: Tally = 0,    // The other positions that have ink.
   first_flaw: Position? = none,
 }
 

@@ -139,7 +139,7 @@ pub fn Report.is_perfect(self) -> Bool {
 pub fn Report.text(self) -> Text {
   var text = "roll: {@roll.width.with_commas()} dots wide, {@roll.length.with_commas()} long\n"
   counts = [
-    ("passes", @passes),
+    ("passes", i128(@passes)),
     ("dots in the pattern", @findings.wanted),
     ("dots landed in place", @findings.wanted - @findings.missing),
     ("dots missing", @findings.missing),
@@ -149,7 +149,7 @@ pub fn Report.text(self) -> Text {
     ("dead nozzle firings", @mishaps.misfired),
   ]
 
-  for (label, count) in counts { text.add("{label}: {count.with_commas()}\n") }
+  for (label, count) in counts { text.add("{label}: {count.text().with_commas()}\n") }
   if @findings.first_flaw is some(flaw) { text.add("first flaw: row {flaw.row}, x {flaw.x}\n") }
   text.add(if @is_perfect() { "result: perfect\n" } else { "result: spoiled\n" })
   text

@@ -106,13 +106,13 @@ pub spec fn Pattern.dots_down_to(self, width: Int, end: Int) -> Int {
 }
 
 // The dots that belong on a whole roll.
-pub fn Pattern.count_on(self, roll: head.Roll) -> Int {
+pub fn Pattern.count_on(self, roll: head.Roll) -> head.Tally {
   claim result == @dots_down_to(roll.width, roll.length)
 
   (across, dots_left) = (roll.width / @width, roll.width % @width)
   (along, rows_left) = (roll.length / @height, roll.length % @height)
   row_size = dots.bytes_for(@width)
-  var total = 0
+  var total: head.Tally = 0
   for row in 0..min(@height, roll.length) {
     invariant total
       == along * @dots_down_to(roll.width, row) + @dots_down_to(roll.width, min(row, rows_left))
@@ -122,7 +122,7 @@ pub fn Pattern.count_on(self, roll: head.Roll) -> Int {
     var in_row = dots.count_before(repeat, dots_left)
     if across > 0 { in_row += across * dots.count_before(repeat, @width) }
     prove in_row == @dots_across(roll.width, row)
-    total += in_row * (along + Int(row < rows_left))
+    total += i128(in_row) * (along + Int(row < rows_left))
   }
 
   proof @repeats_along(roll.width, along, rows_left)

@@ -7,16 +7,16 @@ part proofs/simulator
 
 import ./device { Printer, Sweep }
 import ./dots
-import ./head { Column, Direction, Nozzle, NozzleSet, Roll }
+import ./head { Column, Direction, Nozzle, NozzleSet, Roll, Tally }
 import ./jet as jets { Jet }
 import ./paper as papers { Paper }
 import ./pattern { Pattern }
 
 // The drops that the finished paper can't show.
 pub data Mishaps {
-  doubled: Int = 0,   // They landed on ink that was already there.
-  spilled: Int = 0,   // They missed the paper.
-  misfired: Int = 0,  // They were asked of a dead nozzle, so they never left it.
+  doubled: Tally = 0,   // They landed on ink that was already there.
+  spilled: Tally = 0,   // They missed the paper.
+  misfired: Tally = 0,  // They were asked of a dead nozzle, so they never left it.
 }
 
 pub type Simulator {

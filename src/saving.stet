@@ -77,7 +77,9 @@ fn Draft.write_block(self, block: [u8]) fails FsError {
 }
 
 fn Draft.publish(self) fails FsError {
+  // The sync comes after the last write, so a power cut can't leave a picture with its end missing.
   claim before Disk.publish(draft, _, _) { Disk.sync(draft, _) returned :done }
+  claim before OpenFile.write_at(_, _, _) { Disk.sync never called }
 
   if @written + @partial.size != @size { panic("the file isn't the size that was promised") }
   @write_block(@partial)

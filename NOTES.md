@@ -10,7 +10,12 @@
   job repeats itself, since SPEC.md asks for a printer to be driven.
 - Does "a few hundred million dot positions in seconds" cover any shape and any clogs? It's taken
   that it's about ordinary rolls. A ribbon 1 dot wide and 300 million long takes under a second, but
-  about 19 with all 252 nozzles clogged, since every spoiled row is drawn and compared.
+  about 2 with one nozzle clogged and 25 with all 252, since every spoiled row is drawn and compared.
+  At 8 dots wide, as many positions take 3 seconds at worst.
+- Is cleaning up after Ctrl-C worth its cost? It's taken that it is, since a draft can be gigabytes.
+  Catching signals adds 1.5 MB to every job, and makes a large save about 60% slower.
+- Should `--out roll.pbm > roll.pbm` be refused? It isn't. The picture replaces the report's file, so
+  the report is lost, and the exit code doesn't say so.
 
 ## Rules that must always hold
 1. Every dot of the pattern lands exactly once, in its proper place, even at the roll's two ends.

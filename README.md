@@ -56,18 +56,18 @@ it has the pattern's dots. Only a row that gets misplaced or doubled ink is held
 ## Speed and memory
 These were measured by hand, on one core of a shared machine whose times vary twofold. Printing
 takes time by the row, whatever the width, and saving goes at the disk's speed. Memory is about
-0.6 MB plus a bit for each dot of the pattern, however long the roll.
+2.1 MB plus a bit for each dot of the pattern, however long the roll.
 
 | Roll | Dot positions | Time | Peak memory |
 |-|-:|-:|-:|
-| Standard | 743 million | 0.002 s | 0.6 MB |
-| 50 times as long | 37 billion | 0.02 s | 0.6 MB |
-| The same, of a 6,260 by 7,560 design | 37 billion | 0.03 s | 6.5 MB |
-| 10 rolls of that design, read from P1 and saved (929 MB) | 7.4 billion | 0.9 s | 6.5 MB |
-| 65,536 by 1,000,000 | 66 billion | 0.005 s | 0.6 MB |
-| 1 by 300,000,000, the slowest shape | 300 million | 0.8 s | 0.6 MB |
-| Standard, with every nozzle clogged | 743 million | 0.2 s | 0.6 MB |
-| 1 by 300,000,000, with every nozzle clogged | 300 million | 19 s | 0.6 MB |
+| Standard | 743 million | 0.002 s | 2.1 MB |
+| 50 times as long | 37 billion | 0.02 s | 2.1 MB |
+| The same, of a 6,260 by 7,560 design | 37 billion | 0.03 s | 8.5 MB |
+| 10 rolls of that design, read from P1 and saved (929 MB) | 7.4 billion | 0.9 s | 8.5 MB |
+| 65,536 by 1,000,000 | 66 billion | 0.005 s | 2.1 MB |
+| 1 by 300,000,000, the slowest shape | 300 million | 0.8 s | 2.1 MB |
+| Standard, with every nozzle clogged | 743 million | 0.2 s | 2.1 MB |
+| 1 by 300,000,000, with every nozzle clogged | 300 million | 25 s | 2.1 MB |
 
 ## What's checked
 **Proved,** for every roll, pattern and set of dead nozzles. The longer proofs are in src/proofs/.
@@ -87,14 +87,17 @@ takes time by the row, whatever the width, and saving goes at the disk's speed. 
 - **The report's counts.** Dots in the pattern, missing dots and stray dots are what a count of every
   position on the whole roll gives. That includes the rows and bands that the inspector skips as
   whole. A roll is perfect just when all five counts of faults are 0, and no other job exits with 0.
-- **The picture.** Each band's rows are handed over once, in order, with just the ink that's on them.
-  A saved draft only takes the file's place after it has been synced.
+- **The picture.** When a band of 1,260 rows is drawn, each row is drawn once, in order, with just the
+  ink that's on it. A draft of the picture is synced after its last write, and only then takes the
+  file's place.
 - **Rows held.** At most 2,515 rows are ever held dot by dot, each no wider than the padded roll.
   Saving holds at most one 128 KB block.
 
 **Where the proofs stop:**
 - They start from the pattern and the nozzle lists as they were read, and end at the report's numbers
-  and the picture's rows.
+  and the rows that are drawn for the picture.
+- If `--out` is a link or is under /dev, Stet's library saves it. What's said here of drafts and blocks
+  doesn't cover that.
 - They're about calls that return, so they don't rule out a panic or say how long a job takes.
 - They take as given the head's measurements and motion in src/head.stet, and the order of the bits
   in a row, a set of nozzles and a nozzle's turns.
@@ -102,9 +105,12 @@ takes time by the row, whatever the width, and saving goes at the disk's speed. 
 **Only tested:**
 - Those measurements and that order. Tests follow each drop on a slow, plain printer that has its
   own, and a script compares full-size rolls byte for byte with its own tiling.
-- Reading patterns, against a plain reader, and reading options and nozzle lists.
+- That a job with no clogs ends as perfect. The driver, the simulator and the counts are each proved,
+  but no claim joins the three.
+- Reading patterns, even one that's being rewritten, and reading options and nozzle lists.
 - The report's text, the place of the first flaw, and the exit codes other than 0.
-- The picture's header, and saving it whole or not at all.
+- That the picture's header and every band reach the file, that it's saved whole or not at all, and
+  that Ctrl-C leaves no draft behind.
 - That a whole job's memory stays flat. A test prints millions of rows under a limit of 512 KB, with
   and without clogs. That leaves out reading the pattern and writing the file.
 - Speed. The script only fails if a roll takes 30 seconds.

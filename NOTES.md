@@ -1,34 +1,38 @@
 # Notes
 
 ## Open questions
-- If a row has no healthy nozzle but is blank in the pattern, may the job go ahead? SPEC.md says
-  "some row", so it's refused.
-- Can the head hang over the roll's ends? It's taken that it can. So the first and last rows are
-  woven like any others, and have as many nozzles to fall back on.
-- May the printer hold the pattern, and be told which rows to play? SPEC.md leaves the firing format
-  to the builder, so it's taken that it may. Every pass is still sent and simulated, even where the
-  job repeats itself, since SPEC.md asks for a printer to be driven.
-- Does "a few hundred million dot positions in seconds" cover any shape and any clogs? It's taken
-  that it's about ordinary rolls. A ribbon 1 dot wide and 300 million long takes under a second, but
-  about 2 with one nozzle clogged and 25 with all 252, since every spoiled row is drawn and compared.
-  At 8 dots wide, as many positions take 3 seconds at worst.
-- Is cleaning up after Ctrl-C worth its cost? It's taken that it is, since a draft can be gigabytes.
-  Catching signals adds 1.5 MB to every job, and makes a large save about 60% slower.
-- Should `--out roll.pbm > roll.pbm` be refused? It isn't. The picture replaces the report's file, so
-  the report is lost, and the exit code doesn't say so.
+None.
 
 ## Rules that must always hold
-1. Every dot of the pattern lands exactly once, in its proper place, even at the roll's two ends.
-2. No ink lands anywhere else, on the paper or off it.
+1. Every dot of the pattern lands exactly once, in its proper place, even at the roll's two ends. So
+   does every dot of every strip of a wall, dead nozzles or not.
+2. No ink lands anywhere else, on the paper or off it. That includes the gaps between strips, and
+   whatever is past the wall's right edge.
 3. A dead nozzle is never fired.
-4. If some row of the roll has no healthy nozzle, the job is refused before anything is printed.
-   Dead nozzles stop a job for no other reason.
+4. If some row of the roll has no healthy nozzle, the job is refused before anything is printed, even
+   if that row is blank or in a gap. Dead nozzles stop a job for no other reason.
 5. The report tells me what really landed, and never calls a spoiled roll good.
-6. A longer roll takes no more memory, and a few hundred million dot positions take seconds at most.
+6. A longer roll, a larger wall or more strips take no more memory.
+7. On a roll of ordinary width, a few hundred million dot positions take seconds at most. So does a
+   wall of 4 m by 2.4 m, with or without a drop.
+8. Cut from a perfect roll and hung in order, with their overlaps, the strips show the unbroken
+   design over the whole wall, dot for dot at every seam.
 
 ## Other rules
-- The pattern starts at the roll's first row and left edge, and is cut off where the roll ends. Rows,
-  dots and nozzles are all counted from 0.
+- The design starts at the roll's first row and left edge, or at a wall's top left corner, and is cut
+  off where that ends. Rows, dots, strips and nozzles are all counted from 0.
+- With a pattern w wide and h high, the design at (x, y) is the pattern's dot in column x mod w and
+  row (y − drop × floor(x / w)) mod h, taken from 0 to h − 1.
+- Strip k shows the wall from x = k × (width − overlap), top row first, and there are as few strips as
+  cover the wall. A dot that strips share is printed on each, and counted each time.
+- A wall's roll has its strips in order, with a gap between neighbours and none at either end. It's
+  woven, refused, reported on and saved like any other roll of that length.
+- `--wall` takes only digits, with a small x between them.
+- These exit with 2 and name the option, before the pattern is read or dead nozzles are looked at: a
+  malformed or out-of-range value, `--length` with `--wall`, `--overlap` or `--gap` without `--wall`
+  (even at their defaults), and a wall whose roll would be over 2^56 rows.
+- The head may hang over the roll's ends, so the first and last rows are woven like any others.
+- The printer may hold the pattern, so long as every pass is sent and simulated.
 - A roll under 63 rows long isn't crossed by every nozzle, and the ones that miss it can't stop it.
 - `--dead` and `--clogged` can be repeated, and their lists add up. An empty list names no nozzle.
 - A pattern file holds one picture. One with anything but blanks or P1 comments after it is refused.
@@ -37,5 +41,7 @@
 - A pattern file that changes while it's read is read again, and refused if that happens three times.
 - A spoiled roll's picture is still saved. A refused job leaves `--out` alone, and `--out` may not
   be the pattern or a pipe.
+- `--out roll.pbm > roll.pbm` isn't refused. The picture replaces the report, and the exit code
+  doesn't say so.
 - Ctrl-C, SIGTERM or SIGHUP during a save removes the hidden draft beside `--out`. After SIGKILL, a
   second Ctrl-C or a disk that stalls for 5 seconds, it stays until that name is next saved.

@@ -221,6 +221,33 @@ fn repeat_bits(edit row: [u8], filled: Size) {
   }
 }
 
+// Adds a source's dots, from `from` on, to a padded row from `at` on, as far as there's room.
+pub inline fn paste(edit row: [u8], at: Size, source: [u8], from: Size) {
+  proved require row.size % 8 == 0
+
+  claim is_pasted_to(row, old row, source, at, from, row.size * 8)
+
+  end = min(at + source.size * 8 - from, row.size * 8)
+  var x: Size = at
+  while x < end {
+    invariant x >= at and is_pasted_to(row, old row, source, at, from, x)
+
+    add_word(edit row, x / 64 * 8, word_from(source, from + x - at) >> (x % 64))
+    x = x / 64 * 64 + 64
+  }
+}
+
+// The 64 dots from this x on, with the first in the highest bit.
+inline fn word_from(row: [u8], x: Size) -> u64 {
+  require x < row.size * 8
+
+  claim every k in 0..64 { be_has(result, k) == dot_at(row, x + k) }
+
+  first = row[x / 8..].load_le64_padded().swap_bytes()
+  ninth = if x / 8 + 8 < row.size { u64(row[x / 8 + 8]) } else { 0 }
+  (first <<% (x % 8)) | (ninth >> (8 - x % 8))
+}
+
 // Adds a word's dots to those of the word that starts at this byte.
 inline fn add_word(edit row: [u8], at: Size, word: u64) {
   proved require at % 8 == 0, at + 8 <= row.size

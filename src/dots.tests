@@ -34,3 +34,23 @@ test "turns pick out the same dots as one at a time" (noise: Noise, width: TestW
   keep(edit row, turns)
   expect row == plain_row(width, x => is_picked[x])
 }
+
+// Pastes the noise's first row onto a row that already has every third dot.
+fn pastes_like_the_plain_row(noise: Noise, from: Size, width: TestWidth, at: Size) -> Bool {
+  source = plain_row(noise.width, x => noise.has_dot(x, 0))
+  var row = plain_row(width, x => x % 3 == 0)
+  paste(edit row, at, source[..bytes_for(noise.width)], from)
+  row == plain_row(row.size * 8, x => {
+    is_pasted = at <= x < at + noise.width - from and noise.has_dot(from + x - at, 0)
+    is_pasted or (x < width and x % 3 == 0)
+  })
+}
+
+test "any part of a row is pasted anywhere" (noise: Noise, from: u8, width: TestWidth, at: u8) {
+  expect pastes_like_the_plain_row(noise, from, width, at)
+}
+
+test "pastes that start and end at the edges of a byte or a word" {
+  noise = Noise { width: each(1, 8, 64, 65, 72, 73, 200), height: 1, seed: 6 }
+  expect pastes_like_the_plain_row(noise, each(0, 1, 7, 8, 63, 64), 128, each(0, 1, 63, 64, 127))
+}

@@ -61,6 +61,20 @@ spec fn is_doubled(row: [u8], before: [u8], filled: Int) -> Bool {
   }
 }
 
+// The positions from `at` to `end` have gained the source's dots from `from` on.
+pub spec fn is_pasted_to(
+  row: [u8],
+  before: [u8],
+  source: [u8],
+  at: Int,
+  from: Int,
+  end: Int,
+) -> Bool {
+  every x: Size {
+    dot_at(row, x) == (dot_at(before, x) or (at <= x < end and dot_at(source, from + x - at)))
+  }
+}
+
 proof fn whole_repeats_line_up(period: Size, filled: Size) {
   require period > 0, filled % period == 0
 

@@ -62,6 +62,11 @@ pub fn Noise.has_dot(self, x: Int, row: Int) -> Bool {
   ((mixed ^ (mixed >> 29)) *% 0xbf58_476d_1ce4_e5b9) >> 63 == 1
 }
 
+// The same, with each repeat `drop` rows lower than the one to its left.
+pub fn Noise.has_dropped_dot(self, drop: Size, x: Int, y: Int) -> Bool {
+  @has_dot(x % @width, Int((y - i128(drop) * (x / @width)).floor_mod(@height)))
+}
+
 pub fn Noise.pattern(self) -> Pattern { draw(@width, @height, (x, row) => @has_dot(x, row)) }
 
 // Every (row, x) on the roll that should have a dot, in order.

@@ -1,0 +1,72 @@
+// A pattern that's repeated without end, with each repeat some rows lower than the one to its left.
+import ./dots
+import ./head { Tally, Width }
+import ./pattern { Pattern }
+
+// Whether a pattern that's repeated with this drop has a dot at (x, y).
+pub spec fn has_dropped_dot(pattern: Pattern, drop: Int, x: Int, y: Int) -> Bool {
+  pattern.has_dot(x, y - drop * (x / pattern.width))
+}
+
+pub type Tiling { pub readonly pattern: Pattern, pub readonly drop: Size }
+  claim @drop < @pattern.height
+
+pub spec fn Tiling.has_dot(self, x: Int, y: Int) -> Bool { has_dropped_dot(@pattern, @drop, x, y) }
+
+pub fn Tiling.new(take pattern: Pattern, drop: Size) -> Tiling {
+  claim every x: Size, y: Int { result.has_dot(x, y) == has_dropped_dot(pattern, drop, x, y) }
+
+  reduced = drop % pattern.height
+  Tiling { pattern, drop: reduced }
+}
+
+// Fills a padded row with the `width` dots that start at (left, y).
+pub fn Tiling.draw(self, left: Size, y: Int, width: Width, edit drawn: [u8]) {
+  require width <= drawn.size * 8
+  proved require drawn.size % 8 == 0
+
+  claim every x: Size {
+    dots.dot_at(drawn, x) == (x < width and @has_dot(left + x, y))
+  }
+
+  drawn.fill(0)
+  var x: Size = 0, column = left % @pattern.width, row = @row_in(left / @pattern.width, y)
+  while x < width {
+    dots.paste(edit drawn, x, @pattern.row(row), column)
+    x = min(x + @pattern.width - column, width)
+    column = 0
+    row += if row < @drop { @pattern.height - @drop } else { -@drop }
+  }
+
+  dots.trim(edit drawn, width)
+}
+
+// The row of the pattern that a repeat, counted from the left, has at this height.
+fn Tiling.row_in(self, repeat: Size, y: Int) -> Int {
+  claim result == (y - @drop * repeat).floor_mod(@pattern.height)
+
+  Int((y - i128(@drop) * repeat).floor_mod(@pattern.height))
+}
+
+pub spec fn Tiling.dots_across(self, left: Int, width: Int, y: Int) -> Int {
+  range_list(0, width).count(x => @has_dot(left + x, y))
+}
+
+// The dots in a rectangle that starts at (left, 0), counted one at a time.
+pub spec fn Tiling.dots_down_to(self, left: Int, width: Int, end: Int) -> Int {
+  range_list(0, end).sum(y => @dots_across(left, width, y))
+}
+
+// Counts them by drawing the rows until they come round again.
+pub fn Tiling.count_in(self, left: Size, width: Width, height: Size) -> Tally {
+  claim result == @dots_down_to(left, width, height)
+
+  (along, rows_left) = (height / @pattern.height, height % @pattern.height)
+  var total: Tally = 0, drawn = dots.blank_row(width)
+  for y in 0..min(@pattern.height, height) {
+    @draw(left, y, width, edit drawn)
+    total += i128(dots.count_before(drawn, width)) * (along + Int(y < rows_left))
+  }
+
+  total
+}

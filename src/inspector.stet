@@ -1,10 +1,10 @@
 // Compares the rows that come out of the printer with the design.
 part proofs/inspector
 
+import ./design { Design }
 import ./dots
 import ./head { Roll, Tally }
 import ./paper { Paper }
-import ./pattern { Pattern }
 
 pub data Position { row: Size, x: Size }
 
@@ -18,7 +18,7 @@ pub data Findings {
 
 pub type Inspector {
   pub readonly roll: Roll,
-  pub readonly design: read Pattern,
+  pub readonly design: read Design,
   pub readonly flaws: Findings = Findings {},
 
   // These two are only kept so that each row can reuse their memory.
@@ -27,7 +27,7 @@ pub type Inspector {
 }
   claim @inked.size == @expected.size == dots.padded_size(@roll.width)
 
-pub fn Inspector.new(roll: Roll, design: read Pattern) -> Inspector {
+pub fn Inspector.new(roll: Roll, design: read Design) -> Inspector {
   claim result.roll == roll and result.design == design and result.flaws == Findings {}
 
   blank = dots.blank_row(roll.width)

@@ -4,7 +4,7 @@ type TestWidth = Int where 1 <= it <= 700
 
 // Inspects three rows of the design, in which each of `flips` has gained or lost its ink.
 fn matches_plain_count(noise: Noise, width: TestWidth, flips: [(Int, Int)]) -> Bool {
-  design = Frozen.of(noise.pattern())
+  design = noise.design()
   roll = Roll { width, length: 3 }
   var paper = Paper(roll, design), plain = Findings { rows: 3 }
   for row in 0..3 {
@@ -46,7 +46,7 @@ test "one flaw is found in a band that's otherwise whole" {
   (flawed_row, is_stray) = (each(0, 4, 5, 1254, 1255, 1259), each(false, true))
   x = List.filled_by(13, i => i).first_where(i => noise.has_dot(i, flawed_row) != is_stray)
     else panic("each row of this design has a dot and a gap")
-  design = Frozen.of(noise.pattern())
+  design = noise.design()
   roll = Roll { width: 13, length: 1260 }
   var paper = Paper(roll, design)
   for row in 0..1260 {
@@ -67,13 +67,13 @@ test "one flaw is found in a band that's otherwise whole" {
 }
 
 test "the largest roll's dots are counted" {
-  solid = model.draw(1, 1, (_, _) => true)
+  solid = Design(model.draw(1, 1, (_, _) => true))
   findings = Inspector(Roll { width: 65_536, length: 1 << 56 }, solid).findings()
   expect "{findings.wanted}" == "4722366482869645213696"
 }
 
 test "any roll's dots are counted, whatever its size" (roll: Roll) {
-  corner = model.draw(2, 3, (x, row) => x > 0 or row > 0)
+  corner = Design(model.draw(2, 3, (x, row) => x > 0 or row > 0))
   gaps = i128(roll.width.ceil_div(2)) * roll.length.ceil_div(3)
   expect Inspector(roll, corner).findings().wanted == i128(roll.width) * roll.length - gaps
 }

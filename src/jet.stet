@@ -1,13 +1,13 @@
 // What one nozzle does in one sweep, a drop at a time. This is only for claims, and it's what the
 // simulator is proved to do.
+import ./design { Design }
 import ./device { Sweep }
 import ./head { Nozzle, Roll, Turns }
 import ./paper { Paper }
-import ./pattern { Pattern }
 
 pub spec data Jet {
   roll: Roll,
-  design: Frozen<Pattern>,
+  design: Frozen<Design>,
   played_row: Int,  // The row of the design that it plays.
   turns: Turns,
   row: Int,    // The row of paper that it's over.
@@ -16,7 +16,7 @@ pub spec data Jet {
 
 pub spec fn jet_of(
   roll: Roll,
-  design: Frozen<Pattern>,
+  design: Frozen<Design>,
   fed: Size,
   orders: Sweep,
   nozzle: Nozzle,

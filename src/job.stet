@@ -1,10 +1,10 @@
 // Runs the driver on the simulated printer, and reports what landed.
+import ./design { Design }
 import ./device { Printer }
 import ./driver { Driver }
 import ./head { Nozzle, NozzleSet, Roll }
 import ./inspector { Findings, Inspector }
 import ./paper { Paper }
-import ./pattern { Pattern }
 import ./plan { Plan }
 import ./simulator { Mishaps, Simulator }
 import ./weave
@@ -15,7 +15,7 @@ pub data Report { roll: Roll, passes: Int, findings: Findings, mishaps: Mishaps 
 // band of it is finished, and the band is then forgotten.
 pub fn print_roll<E>(
   plan: Plan,
-  design: Frozen<Pattern>,
+  design: Frozen<Design>,
   clogged: NozzleSet,
   take_band: fn(Paper) fails E,
 ) -> Report fails E {

@@ -6,11 +6,10 @@ type TestWidth = Int where 1 <= it <= 300
 type TestLength = Int where 1 <= it <= 70
 
 // The report, and each (row, x) that has ink.
-fn print(noise: Noise, plan: Plan, clogged: NozzleSet) -> (Report, List<(Int, Int)>) {
+fn print(design: Frozen<Design>, plan: Plan, clogged: NozzleSet) -> (Report, List<(Int, Int)>) {
   var picture = List<u8>()
-  report = print_roll(plan, Frozen.of(noise.pattern()), clogged, paper => {
-    paper.draw_band(rows => picture.extend(rows))
-  })
+  report =
+    print_roll(plan, design, clogged, paper => { paper.draw_band(rows => picture.extend(rows)) })
 
   (report, model.dots_in(picture, plan.roll))
 }
@@ -39,9 +38,9 @@ fn plain_print(noise: Noise, plan: Plan, clogged: NozzleSet) -> (Report, List<(I
   (Report { roll, passes, findings, mishaps: Mishaps { misfired: lost.size } }, inked.sorted())
 }
 
-fn is_printed_perfectly(noise: Noise, roll: Roll, dead: NozzleSet) -> Bool {
-  (report, inked) = print(noise, Plan(roll, dead), NozzleSet {})
-  inked == noise.dots(roll) and report.findings.wanted == inked.size and report.is_perfect()
+fn is_printed_perfectly(noise: Noise, roll: Roll, dead: NozzleSet, drop: Size = 0) -> Bool {
+  (report, inked) = print(noise.design(drop), Plan(roll, dead), NozzleSet {})
+  inked == noise.dots(roll, drop) and report.findings.wanted == inked.size and report.is_perfect()
 }
 
 test "the paper has the design on it" (noise: Noise, width: TestWidth, length: TestLength) {
@@ -49,9 +48,18 @@ test "the paper has the design on it" (noise: Noise, width: TestWidth, length: T
   expect is_printed_perfectly(noise, Roll { width, length }, dead)
 }
 
+test "so it does with any drop" (noise: Noise, width: TestWidth, length: TestLength, drop: Size) {
+  expect is_printed_perfectly(noise, Roll { width, length }, model.set_of([3, 17, 80]), drop)
+}
+
 test "a roll of several bands, with a small repeat or a full-width one" {
   noise = Noise { width: each(7, 20), height: 41, seed: 5 }
   expect is_printed_perfectly(noise, Roll { width: 20, length: 5100 }, model.set_of([0, 63, 251]))
+}
+
+test "a drop on a roll of several bands, with a small repeat or a full-width one" {
+  noise = Noise { width: each(7, 20), height: 41, seed: 5 }
+  expect is_printed_perfectly(noise, Roll { width: 20, length: 2600 }, NozzleSet {}, each(20, 41))
 }
 
 test "any clogs do what they would on the plain printer" (
@@ -61,18 +69,19 @@ test "any clogs do what they would on the plain printer" (
   clogs: List<head.Nozzle>,
 ) {
   plan = Plan(Roll { width, length }, model.set_of([3, 17, 80]))
-  expect print(noise, plan, model.set_of(clogs)) == plain_print(noise, plan, model.set_of(clogs))
+  expect print(noise.design(), plan, model.set_of(clogs))
+    == plain_print(noise, plan, model.set_of(clogs))
 }
 
 test "so do clogs on a roll that's longer than the head" {
   noise = Noise { width: 9, height: 41, seed: 8 }
   plan = Plan(Roll { width: 9, length: each(2519, 2520, 2521) }, model.set_of([3, 17, 80]))
   clogged = model.set_of([0, 3, 143, 251])
-  expect print(noise, plan, clogged) == plain_print(noise, plan, clogged)
+  expect print(noise.design(), plan, clogged) == plain_print(noise, plan, clogged)
 }
 
 test "a clog that the driver doesn't know of leaves stripes, and the report says so" {
-  solid = Frozen.of(model.draw(1, 1, (_, _) => true))
+  solid = Frozen.of(Design(model.draw(1, 1, (_, _) => true)))
   plan = Plan(Roll { width: 100, length: 127 }, NozzleSet {})
 
   // Nozzle 125 has every fourth dot of rows 0, 63 and 126, from x = 1.
@@ -114,7 +123,7 @@ test "a long roll fits in a little memory, whether or not it's spoiled or drawn"
   set_time_limit(120s)
   (length, clogs) = each((4_000_000, List<Int>()), (1_000_000, [17, 80]))
   (report, picture_size) = tasks.isolated(limits: tasks.Limits { memory: memory_limit }, () => {
-    design = Frozen.of(Noise { width: 8, height: 41, seed: 5 }.pattern())
+    design = Noise { width: 8, height: 41, seed: 5 }.design()
     plan = Plan(Roll { width: 8, length }, model.set_of([3]))
     var size = 0
     printed = print_roll(plan, design, model.set_of(clogs), paper => {

@@ -4,6 +4,7 @@ import io
 import sockets { Signals }
 import system
 import tasks
+import ./design { Design }
 import ./device { Printer }
 import ./head { Length, Nozzle, NozzleSet, Roll, Width }
 import ./job
@@ -18,6 +19,7 @@ data Options {
   pattern: cli.File,          // one repeat of the design, as a PBM picture
   width: Width = 6260,        // the dots across the roll
   length: Length = 118_700,   // the rows along the roll
+  drop: Size = 0,             // set each repeat this many rows lower than the one to its left
   dead: List<NozzleList>,     // the dead nozzles, from 0 to 251, as in 3,17,40-45
   clogged: List<NozzleList>,  // more dead nozzles, which the driver isn't told about
   out: cli.File?,             // save what landed as a PBM picture
@@ -27,6 +29,7 @@ Options is cli.Cli {
   pattern as "PATTERN",
   width as "--width DOTS",
   length as "--length ROWS",
+  drop as "--drop ROWS",
   dead as "--dead LIST",
   clogged as "--clogged LIST"
 }
@@ -91,12 +94,7 @@ const time_to_clean_up = 5s
 
 // The picture is written as the rows come, and only replaces `out` once it's whole. A signal to
 // stop fails the save, so that its draft is removed, and the program then ends by that signal.
-fn print_and_save(
-  plan: Plan,
-  design: Frozen<Pattern>,
-  clogged: NozzleSet,
-  out: Path,
-) -> job.Report {
+fn print_and_save(plan: Plan, design: Frozen<Design>, clogged: NozzleSet, out: Path) -> job.Report {
   var report: job.Report? = none
   (_, received) = sockets.until_signal([:int, :term, :hup], time_to_clean_up, () => {
     saving.save(out, pbm.file_size(plan.roll.width, plan.roll.length), add => {
@@ -145,7 +143,7 @@ fn run(options: Options) -> job.Report fails Failure {
     Plan.new failed _ and job.print_roll never called and saving.save never called
   }
 
-  design = Frozen.of(read_design(options.pattern))
+  design = Frozen.of(Design(read_design(options.pattern), options.drop))
   roll = Roll { width: options.width, length: options.length }
   plan = Plan(roll, nozzle_list.union(options.dead)) catch e {
     fail Failure { problem: :refused, message: "the job is refused: {e}" }

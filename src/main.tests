@@ -39,6 +39,31 @@ test "dead nozzles make no difference to what lands" with scenarios {
   })
 }
 
+// The report of a perfect roll, after the lines that give its size.
+fn perfect_counts(passes: Str, dots: Str) -> Text {
+  """
+    passes: {passes}
+    dots in the pattern: {dots}
+    dots landed in place: {dots}
+    dots missing: 0
+    stray dots: 0
+    drops on top of another: 0
+    drops off the paper: 0
+    dead nozzle firings: 0
+    result: perfect
+
+    """
+}
+
+test "a plain roll takes a drop of any size" with scenarios {
+  with_tool(() => {
+    write_file("p.pbm", "P1\n5 3\n11101\n00100\n10000\n")
+    expect run_command("p.pbm --width 701 --length 4 --drop 72057594037927934")
+      == CommandResult { stdout: "roll: 701 dots wide, 4 long\n" + perfect_counts("20", "1,124") }
+    expect run_command("{small_job} --drop {1 << 56}") == CommandResult { stdout: perfect_report }
+  })
+}
+
 test "a spoiled roll exits with 1" with scenarios {
   with_tool(() => {
     spoiled = run_command("{small_job} --clogged 62")
@@ -64,6 +89,9 @@ test "bad input exits with 2, and says what's wrong" with scenarios {
     ("steps.pbm --width 0", "--width must be 1 to 65536"),
     ("steps.pbm --width 65537", "--width must be 1 to 65536"),
     ("steps.pbm --length 0", "--length must be at least 1"),
+    ("steps.pbm --drop -1", "--drop must be"),
+    ("steps.pbm --drop 72057594037927937", "--drop must be"),
+    ("steps.pbm --drop half", "--drop has to be an integer"),
     ("steps.pbm --out ./steps.pbm", "--out would overwrite the pattern"),
     ("steps.pbm --dead 252", "must list nozzles from 0 to 251"),
   )

@@ -1,6 +1,7 @@
 // A slow and obvious printer, with helpers for the tests that use it. It follows one drop at a
 // time, and has the head's measurements written out again, so that it shares no arithmetic with the
 // code.
+import ./design { Design }
 import ./device { Printer, Sweep }
 import ./head { NozzleSet, Roll }
 import ./pattern { Extent, Pattern }
@@ -69,12 +70,14 @@ pub fn Noise.has_dropped_dot(self, drop: Size, x: Int, y: Int) -> Bool {
 
 pub fn Noise.pattern(self) -> Pattern { draw(@width, @height, (x, row) => @has_dot(x, row)) }
 
+pub fn Noise.design(self, drop: Size = 0) -> Frozen<Design> { Frozen.of(Design(@pattern(), drop)) }
+
 // Every (row, x) on the roll that should have a dot, in order.
-pub fn Noise.dots(self, roll: Roll) -> List<(Int, Int)> {
+pub fn Noise.dots(self, roll: Roll, drop: Size = 0) -> List<(Int, Int)> {
   var dots = List<(Int, Int)>()
   for row in 0..roll.length {
     for x in 0..roll.width {
-      if @has_dot(x, row) { dots.push((row, x)) }
+      if @has_dropped_dot(drop, x, row) { dots.push((row, x)) }
     }
   }
 

@@ -5,9 +5,10 @@
 // and is held dot by dot from then on. Either way, `draw_row` gives exactly what landed.
 part proofs/paper
 
+import ./design { Design }
 import ./dots
 import ./head { Roll, Turns }
-import ./pattern { Pattern }
+import ./pattern
 
 // The paper leaves the printer this many rows at a time. It's a multiple of the pitch.
 pub const band_rows = 1260
@@ -23,7 +24,7 @@ pub spec data Flaws { missing: Int, stray: Int }
 
 pub type Paper {
   pub readonly roll: Roll,
-  pub readonly design: Frozen<Pattern>,
+  pub readonly design: Frozen<Design>,
   pub readonly first_row: Size = 0,  // The rows before this one are gone.
   strands: [[Turns; strand_words]; head.pitch] = [[0; strand_words]; head.pitch],
   smudged: Map<Size, List<u8>> = Map(),
@@ -78,7 +79,7 @@ pub spec fn Paper.is_same_stretch(self, other: Paper) -> Bool {
     and @gone == other.gone
 }
 
-pub fn Paper.new(roll: Roll, design: Frozen<Pattern>) -> Paper {
+pub fn Paper.new(roll: Roll, design: Frozen<Design>) -> Paper {
   claim result.roll == roll and result.design == design and result.first_row == 0
   claim result.gone.missing == 0 and result.gone.stray == 0
   claim every x: Size, row: Size { not result.has_ink(x, row) }
@@ -230,11 +231,11 @@ pub fn Paper.draw_band<E>(self, take_rows: fn([u8]) fails E) fails E {
 
   row_size = dots.bytes_for(@roll.width)
   var row = @first_row
-  if @design.width == @roll.width and @is_band_whole() {
+  if @design.is_plain() and @design.tiling.pattern.width == @roll.width and @is_band_whole() {
     while row < @band_end() {
       invariant @first_row <= row <= @band_end() and has_reached(@first_row, row)
 
-      rows = @design.rows_from(row, @band_end() - row)
+      rows = @design.tiling.pattern.rows_from(row, @band_end() - row)
       row = @pass_on(row, rows.size / row_size, rows, take_rows)
     }
   } else {

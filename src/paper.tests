@@ -7,7 +7,7 @@ const rows_held = 1260 + 1255
 const noise = Noise { width: 7, height: 11, seed: 1 }
 
 fn blank_paper(width: head.Width) -> Paper {
-  Paper(Roll { width, length: 1_000_000 }, Frozen.of(noise.pattern()))
+  Paper(Roll { width, length: 1_000_000 }, noise.design())
 }
 
 // Prints all of the next band, but for one row's first turn.

@@ -5,12 +5,12 @@
 // obey.
 part proofs/simulator
 
+import ./design { Design }
 import ./device { Printer, Sweep }
 import ./dots
 import ./head { Column, Direction, Nozzle, NozzleSet, Roll, Tally }
 import ./jet as jets { Jet }
 import ./paper as papers { Paper }
-import ./pattern { Pattern }
 
 // The drops that the finished paper can't show.
 pub data Mishaps {
@@ -22,7 +22,7 @@ pub data Mishaps {
 pub type Simulator {
   roll: Roll,
   dead: List<Nozzle>,
-  design: Frozen<Pattern>,
+  design: Frozen<Design>,
   carriage_heading: Direction = :rightward,
   pub readonly fed: Size = 0,  // This is also the row that the last nozzle is over.
   pub readonly paper: Paper,
@@ -32,7 +32,7 @@ pub type Simulator {
   claim @paper.roll == @roll and @paper.design == @design
   claim @played.size == dots.padded_size(@roll.width)
 
-pub fn Simulator.new(roll: Roll, dead: NozzleSet, design: Frozen<Pattern>) -> Simulator {
+pub fn Simulator.new(roll: Roll, dead: NozzleSet, design: Frozen<Design>) -> Simulator {
   claim result.paper == Paper(roll, design) and result.fed == 0 and result.mishaps == Mishaps {}
   claim every nozzle: Nozzle { result.dead.count_of(nozzle) == Int(dead.has(nozzle)) }
 

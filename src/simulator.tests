@@ -48,7 +48,7 @@ fn expected_outcome(plain: PlainPrinter, roll: Roll, dead: NozzleSet) -> Outcome
 // Sends both printers the same sweeps, each followed by its feed, and then feeds the roll out.
 fn compare(roll: Roll, dead: NozzleSet, feeds: [Feed], seed: u8) -> Outcome {
   noise = Noise { width: 1 + Int(seed) * 7 % 300, height: 11, seed }
-  design = Frozen.of(noise.pattern())
+  design = noise.design()
   var simulator = Simulator(roll, dead, design)
   var plain = PlainPrinter { width: roll.width, design: noise }
   var rng = random.new(seed), picture = List<u8>()
@@ -95,7 +95,7 @@ test "a sweep that's in register lands once, and is doubled if it's repeated" {
   noise = Noise { width: 9, height: 11, seed: 9 }
   roll = Roll { width: 70, length: 1300 }
   repeated = each(0, 1, 250, 251)
-  var simulator = Simulator(roll, NozzleSet {}, Frozen.of(noise.pattern())), picture = List<u8>()
+  var simulator = Simulator(roll, NozzleSet {}, noise.design()), picture = List<u8>()
   var plain = PlainPrinter { width: roll.width, design: noise }
   for pass in 0..3 {
     direction = weave.direction_of(pass)
@@ -118,7 +118,7 @@ test "a sweep that's in register lands once, and is doubled if it's repeated" {
 }
 
 test "mishaps are counted past the largest Int" {
-  solid = Frozen.of(model.draw(1, 1, (_, _) => true))
+  solid = Frozen.of(Design(model.draw(1, 1, (_, _) => true)))
   most = Int.max_value()
   var simulator = Simulator(Roll { width: 1, length: 1 }, model.set_of([0]), solid)
   simulator.mishaps = Mishaps { doubled: most, spilled: most, misfired: most }
@@ -141,7 +141,7 @@ fn feed_and_sweep(rows: Size, orders: Sweep) {
 
 fn obeys(direction: Direction, fed: Size = 0) -> Bool {
   tasks.isolated(() => {
-    design = Frozen.of(model.draw(1, 1, (_, _) => true))
+    design = Frozen.of(Design(model.draw(1, 1, (_, _) => true)))
     with Printer = Simulator(Roll { width: 10, length: 10 }, NozzleSet {}, design) {
       Printer.feed(fed)
       Printer.sweep(Sweep { direction, first_row: 0, delays: [0; 4], turns: [0; 252] })

@@ -1,0 +1,56 @@
+// What belongs on each row of the roll. The printer plays it, and the inspector compares with it.
+import ./dots
+import ./head { Roll, Tally, Width }
+import ./pattern { Pattern }
+import ./tiling as tilings { Tiling }
+
+pub type Design { pub readonly tiling: Tiling }
+
+pub spec fn Design.has_dot(self, x: Int, row: Int) -> Bool { @tiling.has_dot(x, row) }
+
+pub fn Design.new(take pattern: Pattern, drop: Size = 0) -> Design {
+  claim every x: Size, y: Int {
+    result.tiling.has_dot(x, y) == tilings.has_dropped_dot(pattern, drop, x, y)
+  }
+
+  Design { tiling: Tiling(pattern, drop) }
+}
+
+// Whether each row just repeats one of the pattern's, which is quicker to draw and to count.
+pub fn Design.is_plain(self) -> Bool {
+  claim if result {
+    every x: Int, row: Int { @has_dot(x, row) == @tiling.pattern.has_dot(x, row) }
+  }
+
+  @tiling.drop == 0
+}
+
+// Fills a padded row with all that belongs in it.
+pub fn Design.tile(self, row: Int, width: Width, edit tiled: [u8]) {
+  require tiled.size == width.ceil_div(64) * 8
+
+  claim every x: Size { dots.dot_at(tiled, x) == (x < width and @has_dot(x, row)) }
+
+  if @is_plain() {
+    @tiling.pattern.tile(row, width, edit tiled)
+  } else {
+    @tiling.draw(0, row, width, edit tiled)
+  }
+}
+
+spec fn Design.dots_across(self, width: Int, row: Int) -> Int {
+  range_list(0, width).count(x => @has_dot(x, row))
+}
+
+// The dots that belong in a roll's first rows, counted one at a time.
+pub spec fn Design.dots_down_to(self, width: Int, end: Int) -> Int {
+  range_list(0, end).sum(row => @dots_across(width, row))
+}
+
+// The dots that belong on a whole roll.
+pub fn Design.count_on(self, roll: Roll) -> Tally {
+  claim result == @dots_down_to(roll.width, roll.length)
+
+  if @is_plain() { return @tiling.pattern.count_on(roll) }
+  @tiling.count_in(0, roll.width, roll.length)
+}

@@ -13,7 +13,9 @@ pub fn Design.new(take pattern: Pattern, drop: Size = 0) -> Design {
     result.tiling.has_dot(x, y) == tilings.has_dropped_dot(pattern, drop, x, y)
   }
 
-  Design { tiling: Tiling(pattern, drop) }
+  design = Design { tiling: Tiling(pattern, drop) }
+  if design.is_plain() { return design }
+  Design { tiling: design.tiling.widened() }
 }
 
 // Whether each row just repeats one of the pattern's, which is quicker to draw and to count.

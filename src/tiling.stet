@@ -20,6 +20,35 @@ pub fn Tiling.new(take pattern: Pattern, drop: Size) -> Tiling {
   Tiling { pattern, drop: reduced }
 }
 
+// A row is drawn a repeat at a time, which is slow if a repeat has fewer dots across than a word.
+const least_quick_width = 64
+
+// The same tiling, from a pattern that's wide enough to be drawn quickly.
+pub fn Tiling.widened(take self) -> Tiling {
+  claim every x: Size, y: Int { result.has_dot(x, y) == @has_dot(x, y) }
+
+  var wide = self
+  while wide.pattern.width < least_quick_width { wide = wide.doubled() }
+  wide
+}
+
+// Two repeats side by side make one that's twice as wide, and drops twice as far.
+fn Tiling.doubled(self) -> Tiling {
+  require @pattern.width < least_quick_width
+
+  claim every x: Size, y: Int { result.has_dot(x, y) == @has_dot(x, y) }
+
+  (width, height) = (2 * @pattern.width, @pattern.height)
+  row_size = dots.bytes_for(width)
+  var rows = List.filled(height * row_size, u8(0)), drawn = dots.blank_row(width)
+  for y in 0..height {
+    @draw(0, y, width, edit drawn)
+    rows.chunk(y, row_size).copy_from(drawn[..row_size])
+  }
+
+  Tiling(Pattern(width, height, rows), 2 * @drop % height)
+}
+
 // Fills a padded row with the `width` dots that start at (left, y).
 pub fn Tiling.draw(self, left: Size, y: Int, width: Width, edit drawn: [u8]) {
   require width <= drawn.size * 8

@@ -11,8 +11,10 @@ fn drawn_digits(tiling: Tiling, left: Size, y: Int, width: Width) -> Text {
 }
 
 fn draws_like_the_model(noise: Noise, drop: Size, left: Size, y: Int, width: Width) -> Bool {
-  drawn_digits(Tiling(noise.pattern(), drop), left, y, width)
-    == List.filled_by(width, x => "{Int(noise.has_dropped_dot(drop, left + x, y))}").join("")
+  tiling = Tiling(noise.pattern(), drop)
+  plain = List.filled_by(width, x => "{Int(noise.has_dropped_dot(drop, left + x, y))}").join("")
+  drawn_digits(tiling, left, y, width) == plain
+    and drawn_digits(tiling.widened(), left, y, width) == plain
 }
 
 test "each repeat is lower than the one to its left, worked by hand" {
@@ -34,6 +36,11 @@ test "any stretch of any row is drawn" (
 test "repeats that end at the edges of a word, with the largest drops and the farthest starts" {
   noise = Noise { width: each(1, 7, 32, 63, 64, 65), height: 11, seed: 3 }
   expect draws_like_the_model(noise, each(0, 1, 1 << 56), each(0, 63, (1 << 56) - 1), 5, 200)
+}
+
+test "only a narrow pattern is widened, and to less than two words" {
+  (width, widened) = each((1, 64), (7, 112), (63, 126), (64, 64), (65, 65))
+  expect Tiling(Noise { width, height: 5, seed: 1 }.pattern(), 2).widened().pattern.width == widened
 }
 
 test "a rectangle's dots are counted" (

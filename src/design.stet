@@ -3,19 +3,27 @@ import ./dots
 import ./head { Roll, Tally, Width }
 import ./pattern { Pattern }
 import ./tiling as tilings { Tiling }
+import ./wall { Strips }
 
-pub type Design { pub readonly tiling: Tiling }
+// With no strips, the tiling runs the whole length of the roll.
+pub type Design { pub readonly tiling: Tiling, pub readonly strips: Strips? }
 
-pub spec fn Design.has_dot(self, x: Int, row: Int) -> Bool { @tiling.has_dot(x, row) }
+pub spec fn Design.has_dot(self, x: Int, row: Int) -> Bool {
+  strips = @strips else return @tiling.has_dot(x, row)
+  place = strips.place_of(row) else return false
+  wall_x = strips.left_of(place.strip) + x
+  wall_x < strips.wall.width and @tiling.has_dot(wall_x, place.y)
+}
 
-pub fn Design.new(take pattern: Pattern, drop: Size = 0) -> Design {
+pub fn Design.new(take pattern: Pattern, drop: Size = 0, strips: Strips? = none) -> Design {
+  claim result.strips == strips
   claim every x: Size, y: Int {
     result.tiling.has_dot(x, y) == tilings.has_dropped_dot(pattern, drop, x, y)
   }
 
-  design = Design { tiling: Tiling(pattern, drop) }
+  design = Design { tiling: Tiling(pattern, drop), strips }
   if design.is_plain() { return design }
-  Design { tiling: design.tiling.widened() }
+  Design { tiling: design.tiling.widened(), strips }
 }
 
 // Whether each row just repeats one of the pattern's, which is quicker to draw and to count.
@@ -24,7 +32,7 @@ pub fn Design.is_plain(self) -> Bool {
     every x: Int, row: Int { @has_dot(x, row) == @tiling.pattern.has_dot(x, row) }
   }
 
-  @tiling.drop == 0
+  @tiling.drop == 0 and @strips is none
 }
 
 // Fills a padded row with all that belongs in it.
@@ -33,11 +41,11 @@ pub fn Design.tile(self, row: Int, width: Width, edit tiled: [u8]) {
 
   claim every x: Size { dots.dot_at(tiled, x) == (x < width and @has_dot(x, row)) }
 
-  if @is_plain() {
-    @tiling.pattern.tile(row, width, edit tiled)
-  } else {
-    @tiling.draw(0, row, width, edit tiled)
-  }
+  if @is_plain() { return @tiling.pattern.tile(row, width, edit tiled) }
+  strips = @strips else return @tiling.draw(0, row, width, edit tiled)
+  place = strips.place_of(row) else return tiled.fill(0)
+  left = strips.left_of(place.strip)
+  @tiling.draw(left, place.y, min(width, strips.wall.width - left), edit tiled)
 }
 
 spec fn Design.dots_across(self, width: Int, row: Int) -> Int {
@@ -51,8 +59,17 @@ pub spec fn Design.dots_down_to(self, width: Int, end: Int) -> Int {
 
 // The dots that belong on a whole roll.
 pub fn Design.count_on(self, roll: Roll) -> Tally {
+  require if @strips is some(strips) { roll == strips.roll }
+
   claim result == @dots_down_to(roll.width, roll.length)
 
   if @is_plain() { return @tiling.pattern.count_on(roll) }
-  @tiling.count_in(0, roll.width, roll.length)
+  strips = @strips else return @tiling.count_in(0, roll.width, roll.length)
+  var total: Tally = 0
+  for strip in 0..strips.count {
+    left = strips.left_of(strip)
+    total += @tiling.count_in(left, min(roll.width, strips.wall.width - left), strips.wall.height)
+  }
+
+  total
 }

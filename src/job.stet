@@ -7,9 +7,16 @@ import ./inspector { Findings, Inspector }
 import ./paper { Paper }
 import ./plan { Plan }
 import ./simulator { Mishaps, Simulator }
+import ./wall { Strips }
 import ./weave
 
-pub data Report { roll: Roll, passes: Int, findings: Findings, mishaps: Mishaps }
+pub data Report {
+  roll: Roll,
+  strips: Strips? = none,
+  passes: Int,
+  findings: Findings,
+  mishaps: Mishaps,
+}
 
 // `clogged` nozzles are dead too, but only the printer knows it. `take_band` sees the paper as each
 // band of it is finished, and the band is then forgotten.
@@ -91,6 +98,7 @@ fn unload<E>(edit printer: Simulator, edit inspection: Inspector, take_band: fn(
 spec fn is_true_of(report: Report, printer: Simulator) -> Bool {
   paper = printer.paper
   report.roll == paper.roll
+    and report.strips == paper.design.strips
     and report.findings.wanted == paper.design.dots_down_to(paper.roll.width, paper.roll.length)
     and paper.first_row == paper.roll.length
     and report.findings.missing == paper.gone.missing
@@ -116,7 +124,7 @@ fn final_report(printer: Simulator, inspection: Inspector, passes: Int) -> Repor
   roll = printer.paper.roll
   findings = inspection.findings()
   if findings.rows != roll.length { panic("the driver left paper under the head") }
-  Report { roll, passes, findings, mishaps: printer.mishaps }
+  Report { roll, strips: printer.paper.design.strips, passes, findings, mishaps: printer.mishaps }
 }
 
 pub fn Report.is_perfect(self) -> Bool {
@@ -138,6 +146,12 @@ pub fn Report.is_perfect(self) -> Bool {
 
 pub fn Report.text(self) -> Text {
   var text = "roll: {@roll.width.with_commas()} dots wide, {@roll.length.with_commas()} long\n"
+  if @strips is some(strips) {
+    (width, height) = (strips.wall.width, strips.wall.height)
+    text.add("wall: {width.with_commas()} dots wide, {height.with_commas()} high\n")
+    text.add("strips: {strips.count.with_commas()}\n")
+  }
+
   counts = [
     ("passes", i128(@passes)),
     ("dots in the pattern", @findings.wanted),

@@ -1,5 +1,6 @@
 import tasks
 import ./model { Noise, PlainPrinter }
+import ./wall { Wall }
 import ./weave
 
 type TestWidth = Int where 1 <= it <= 300
@@ -80,6 +81,77 @@ test "so do clogs on a roll that's longer than the head" {
   expect print(noise.design(), plan, clogged) == plain_print(noise, plan, clogged)
 }
 
+type Few = Int where 1 <= it <= 12
+
+// Hangs strips from left to right until the wall is covered, as a decorator would. Each has to show
+// just the design that's behind it, and the roll can have no other ink.
+fn hangs_as_the_design(noise: Noise, drop: Size, strips: Strips, inked: [(Int, Int)]) -> Bool {
+  (wall, width) = (strips.wall, strips.roll.width)
+  var expected = List<(Int, Int)>(), left = 0, top = 0
+  loop {
+    for y in 0..wall.height {
+      for x in left..min(left + width, wall.width) {
+        if noise.has_dropped_dot(drop, x, y) { expected.push((top + y, x - left)) }
+      }
+    }
+
+    if left + width >= wall.width { break }
+    left += width - strips.overlap
+    top += wall.height + strips.gap
+  }
+
+  inked == expected and strips.roll.length == top + wall.height
+}
+
+fn is_wall_printed_perfectly(noise: Noise, drop: Size, strips: Strips, dead: NozzleSet) -> Bool {
+  (report, inked) = print(noise.design(drop, strips), Plan(strips.roll, dead), NozzleSet {})
+  hangs_as_the_design(noise, drop, strips, inked)
+    and report.findings.wanted == inked.size
+    and report.is_perfect()
+}
+
+test "any wall's strips hang as the design, with no ink between them or past the edge" (
+  noise: Noise,
+  drop: Size,
+  width: TestWidth,
+  shared: u16,
+  count: Few,
+  spare: u16,
+  height: Few,
+  gap: u8,
+) {
+  overlap = Int(shared) % width
+  wall_width = (count - 1) * (width - overlap) + 1 + Int(spare) % width
+  strips = Strips(Wall { width: wall_width, height }, width, overlap, gap)
+  dead = NozzleSet.where_true(nozzle => nozzle % 4 != 2 and noise.has_dot(nozzle, 0))
+  expect is_wall_printed_perfectly(noise, drop, strips, dead)
+}
+
+test "strips and gaps of more than a band, with a small repeat or a full-width one" {
+  noise = Noise { width: each(7, 64), height: 41, seed: 5 }
+  (height, gap) = each((1300, 0), (50, 2600))
+  strips = Strips(Wall { width: 150, height }, 64, 3, gap)
+  expect is_wall_printed_perfectly(noise, each(0, 20), strips, model.set_of([0, 63, 251]))
+}
+
+test "clogs take just their own dots from a wall" (noise: Noise, drop: Size, clogs: List<Nozzle>) {
+  strips = Strips(Wall { width: 170, height: 9 }, 70, 5, 20)
+  (design, plan) = (noise.design(drop, strips), Plan(strips.roll, model.set_of([3, 17, 80])))
+  (_, wanted) = print(design, plan, NozzleSet {})
+  expect hangs_as_the_design(noise, drop, strips, wanted)
+
+  // A solid roll shows which positions the other nozzles reach.
+  (_, reached) = plain_print(Noise { width: 1, height: 1, seed: 6 }, plan, model.set_of(clogs))
+  is_reached = Set.of(reached)
+  lost = wanted.filter(dot => not is_reached.has(dot))
+  (report, inked) = print(design, plan, model.set_of(clogs))
+  first_flaw = lost.first().map(((row, x)) => inspector.Position { row, x })
+  expect inked == wanted.filter(dot => is_reached.has(dot))
+  expect report.findings
+    == Findings { rows: 67, wanted: wanted.size, missing: lost.size, first_flaw }
+  expect report.mishaps == Mishaps { misfired: lost.size }
+}
+
 test "a clog that the driver doesn't know of leaves stripes, and the report says so" {
   solid = Frozen.of(Design(model.draw(1, 1, (_, _) => true)))
   plan = Plan(Roll { width: 100, length: 127 }, NozzleSet {})
@@ -134,4 +206,31 @@ test "a long roll fits in a little memory, whether or not it's spoiled or drawn"
   })
 
   expect picture_size == length and report.is_perfect() == clogs.is_empty()
+}
+
+test "so does a wall, however tall or however many its strips" {
+  set_time_limit(120s)
+  (wall, clogs) = each<(Wall, List<Int>)>(
+    (Wall { width: 20, height: 700_000 }, []),
+    (Wall { width: 4_000_000, height: 1 }, []),
+    (Wall { width: 1_000_000, height: 3 }, [17, 80]),
+  )
+
+  strips = Strips(wall, 8, 2, 1)
+  (report, picture_size) = tasks.isolated(limits: tasks.Limits { memory: memory_limit }, () => {
+    design = Noise { width: 5, height: 41, seed: 5 }.design(20, strips)
+    var size = 0
+    printed = print_roll(
+      Plan(strips.roll, model.set_of([3])),
+      design,
+      model.set_of(clogs),
+      paper => {
+        paper.draw_band(rows => { size += rows.size })
+      },
+    )
+
+    (printed, size)
+  })
+
+  expect picture_size == strips.roll.length and report.is_perfect() == clogs.is_empty()
 }

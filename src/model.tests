@@ -5,6 +5,7 @@ import ./design { Design }
 import ./device { Printer, Sweep }
 import ./head { NozzleSet, Roll }
 import ./pattern { Extent, Pattern }
+import ./wall { Strips }
 
 pub data Drop { nozzle: Int, x: Int, row: Int }
 
@@ -70,7 +71,9 @@ pub fn Noise.has_dropped_dot(self, drop: Size, x: Int, y: Int) -> Bool {
 
 pub fn Noise.pattern(self) -> Pattern { draw(@width, @height, (x, row) => @has_dot(x, row)) }
 
-pub fn Noise.design(self, drop: Size = 0) -> Frozen<Design> { Frozen.of(Design(@pattern(), drop)) }
+pub fn Noise.design(self, drop: Size = 0, strips: Strips? = none) -> Frozen<Design> {
+  Frozen.of(Design(@pattern(), drop, strips))
+}
 
 // Every (row, x) on the roll that should have a dot, in order.
 pub fn Noise.dots(self, roll: Roll, drop: Size = 0) -> List<(Int, Int)> {

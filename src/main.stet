@@ -13,23 +13,37 @@ import ./pattern { Pattern }
 import ./pbm
 import ./plan { Plan }
 import ./saving
+import ./tiling
+import ./wall as walls { Strips, Wall }
+
+const default_length = 118_700
+const default_gap = 150
 
 // Prints a repeating pattern on a simulated wallpaper printer, and reports what landed.
 data Options {
   pattern: cli.File,          // one repeat of the design, as a PBM picture
   width: Width = 6260,        // the dots across the roll
-  length: Length = 118_700,   // the rows along the roll
+  length: Length?,            // the rows along a plain roll, 118700 by default
   drop: Size = 0,             // set each repeat this many rows lower than the one to its left
+  wall: Wall?,                // print strips that cover a wall of so many dots, as in 47244x28350
+  overlap: Size?,             // the dots that a wall's neighbouring strips share, 0 by default
+  gap: Size?,                 // the blank rows between a wall's strips, 150 by default
   dead: List<NozzleList>,     // the dead nozzles, from 0 to 251, as in 3,17,40-45
   clogged: List<NozzleList>,  // more dead nozzles, which the driver isn't told about
   out: cli.File?,             // save what landed as a PBM picture
 }
+  where wall is none or length is none, "--length can't be used with --wall",
+    wall is not none or overlap is none, "--overlap needs --wall",
+    wall is not none or gap is none, "--gap needs --wall"
 
 Options is cli.Cli {
   pattern as "PATTERN",
   width as "--width DOTS",
   length as "--length ROWS",
   drop as "--drop ROWS",
+  wall as "--wall WIDTHxHEIGHT",
+  overlap as "--overlap DOTS",
+  gap as "--gap ROWS",
   dead as "--dead LIST",
   clogged as "--clogged LIST"
 }
@@ -111,9 +125,42 @@ fn print_and_save(plan: Plan, design: Frozen<Design>, clogged: NozzleSet, out: P
   report else panic("a save that succeeds has run its closure")
 }
 
+// This is none for a plain roll.
+fn strips_for(options: Options) -> Strips? fails Failure {
+  claim if succeeds { are_strips_for(options, result) }
+  claim if fails Failure { problem, .. } { problem is :bad_input }
+
+  wall = try options.wall
+  Strips(wall, options.width, options.overlap else 0, options.gap else default_gap) catch e {
+    message: Text = match e {
+      :overlap_too_wide =>
+        "--overlap must be 0 to {options.width - 1}, which is less than the width"
+      :roll_too_long => "--wall would need a roll of over 2^56 rows, with this --overlap and --gap"
+    }
+
+    fail Failure { problem: :bad_input, message }
+  }
+}
+
+spec fn are_strips_for(options: Options, chosen: Strips?) -> Bool {
+  strips = chosen else return options.wall is none
+  options.wall == strips.wall
+    and strips.roll.width == options.width
+    and strips.overlap == (options.overlap else 0)
+    and strips.gap == (options.gap else 150)
+}
+
 spec fn is_asked_for(options: Options, roll: Roll, dead: NozzleSet) -> Bool {
-  roll.width == options.width and roll.length == options.length and every nozzle: Nozzle {
+  roll.width == options.width and is_length_for(options, roll.length) and every nozzle: Nozzle {
     dead.has(nozzle) == nozzle_list.is_listed_in(options.dead, nozzle)
+  }
+}
+
+spec fn is_length_for(options: Options, length: Int) -> Bool {
+  wall = options.wall else return length == (options.length else 118_700)
+  any count: Int {
+    walls.is_fewest(count, wall, options.width, options.overlap else 0)
+      and length == walls.rows_for(count, wall, options.gap else 150)
   }
 }
 
@@ -124,6 +171,17 @@ fn run(options: Options) -> job.Report fails Failure {
     is_asked_for(options, plan.roll, plan.dead) and every nozzle: Nozzle {
       clogged.has(nozzle) == nozzle_list.is_listed_in(options.clogged, nozzle)
     }
+  }
+
+  // What's printed is the pattern that was read, with the drop and on the wall that were asked for.
+  claim before job.print_roll(plan, design, _, _) {
+    are_strips_for(options, design.strips)
+      and (if design.strips is some(strips) { plan.roll == strips.roll })
+      and any read_design(_) returned pattern {
+        every x: Size, y: Int {
+          design.tiling.has_dot(x, y) == tiling.has_dropped_dot(pattern, options.drop, x, y)
+        }
+      }
   }
 
   // A nozzle that's in any --dead list is never fired.
@@ -143,8 +201,9 @@ fn run(options: Options) -> job.Report fails Failure {
     Plan.new failed _ and job.print_roll never called and saving.save never called
   }
 
-  design = Frozen.of(Design(read_design(options.pattern), options.drop))
-  roll = Roll { width: options.width, length: options.length }
+  strips = strips_for(options)
+  design = Frozen.of(Design(read_design(options.pattern), options.drop, strips))
+  roll = strips?.roll else Roll { width: options.width, length: options.length else default_length }
   plan = Plan(roll, nozzle_list.union(options.dead)) catch e {
     fail Failure { problem: :refused, message: "the job is refused: {e}" }
   }

@@ -64,6 +64,91 @@ test "a plain roll takes a drop of any size" with scenarios {
   })
 }
 
+// A P4 file of a roll that's at most 8 dots wide.
+fn picture_of(rows: [Str]) -> List<u8> {
+  bytes = rows.map(row => u8(row.pad_end(8, '0').parse_digits(2) else panic("not a row of dots")))
+  concat(["P4\n{rows[0].size} {rows.size}\n", bytes])
+}
+
+test "a wall is printed as strips with gaps between them" with scenarios {
+  with_tool(() => {
+    write_file("p.pbm", "P1\n3 2\n110\n100\n")
+    sizes = "roll: 4 dots wide, 8 long\nwall: 10 dots wide, 2 high\nstrips: 3\n"
+    expect run_command("p.pbm --width 4 --wall 10x2 --gap 1 --out roll.pbm")
+      == CommandResult { stdout: sizes + perfect_counts("21", "11") }
+    expect read_file_bytes("roll.pbm")
+      == picture_of(["1101", "1001", "0000", "1011", "0010", "0000", "0100", "0100"])
+  })
+}
+
+test "strips overlap, and a drop carries on across their seams" with scenarios {
+  with_tool(() => {
+    write_file("p.pbm", "P1\n5 3\n11101\n00100\n10000\n")
+    wall = "--width 8 --wall 20x2 --overlap 2 --gap 0 --drop 1"
+    sizes = "roll: 8 dots wide, 6 long\nwall: 20 dots wide, 2 high\nstrips: 3\n"
+    expect run_command("p.pbm {wall} --dead 3,17 --out roll.pbm")
+      == CommandResult { stdout: sizes + perfect_counts("21", "20") }
+    expect read_file_bytes("roll.pbm")
+      == picture_of(["11101100", "00100111", "00000010", "11011000", "10011101", "00000100"])
+  })
+}
+
+test "a wall of 4 m by 2.4 m takes eight standard strips" with scenarios {
+  with_tool(() => {
+    rows = "0001000 0011100 0111110 1111111 0111110 0011100 0001000 0000000 1000001 0000000"
+    write_file("p.pbm", "P1 7 10 {rows}")
+    sizes = "roll: 6,260 dots wide, 227,850 long\nwall: 47,244 dots wide, 28,350 high\nstrips: 8\n"
+    expect run_command("p.pbm --wall 47244x28350 --overlap 118 --drop 5 --dead 3,17,40,41,42")
+      == CommandResult { stdout: sizes + perfect_counts("3,637", "525,640,185") }
+  })
+}
+
+test "a wall's first flaw is given by its place on the roll" with scenarios {
+  with_tool(() => {
+    write_file("p.pbm", "P1\n7 2\n0000011\n0000110\n")
+    stdout = """
+      roll: 4 dots wide, 216 long
+      wall: 11 dots wide, 70 high
+      strips: 3
+      passes: 24
+      dots in the pattern: 140
+      dots landed in place: 138
+      dots missing: 2
+      stray dots: 0
+      drops on top of another: 0
+      drops off the paper: 0
+      dead nozzle firings: 2
+      first flaw: row 73, x 1
+      result: spoiled
+
+      """
+    expect run_command("p.pbm --width 4 --wall 11x70 --gap 3 --clogged 64")
+      == CommandResult { exit_code: 1, stdout }
+  })
+}
+
+test "a wall is refused for a row with no healthy nozzle, even in a gap" with scenarios {
+  with_tool(() => {
+    refused = run_command("steps.pbm --width 4 --wall 8x30 --gap 20 --dead 7,70,133,196")
+    expect refused.exit_code == 4 and refused.stdout == "" and refused.stderr.contains("row 40")
+  })
+}
+
+test "a bad wall comes before a refusal, and leaves no picture" with scenarios {
+  bad = each("--wall 10x2 --overlap 6260", "--wall 6261x1 --gap {1 << 56}")
+  with_tool(() => {
+    expect run_command("steps.pbm {bad} --dead 0-251 --out roll.pbm").exit_code == 2
+    expect read_file_bytes("roll.pbm") is none
+  })
+}
+
+test "a plain roll is a standard one unless it's given a size" with scenarios {
+  with_tool(() => {
+    expect run_command("steps.pbm").stdout
+      .starts_with("roll: 6,260 dots wide, 118,700 long\npasses")
+  })
+}
+
 test "a spoiled roll exits with 1" with scenarios {
   with_tool(() => {
     spoiled = run_command("{small_job} --clogged 62")
@@ -92,6 +177,16 @@ test "bad input exits with 2, and says what's wrong" with scenarios {
     ("steps.pbm --drop -1", "--drop must be"),
     ("steps.pbm --drop 72057594037927937", "--drop must be"),
     ("steps.pbm --drop half", "--drop has to be an integer"),
+    ("steps.pbm --wall 10x2 --length 118700", "--length can't be used with --wall"),
+    ("steps.pbm --overlap 0", "--overlap needs --wall"),
+    ("steps.pbm --gap 150", "--gap needs --wall"),
+    ("steps.pbm --wall 10", "--wall must be WIDTHxHEIGHT"),
+    ("steps.pbm --wall 10x0", "--wall must be WIDTHxHEIGHT"),
+    ("steps.pbm --width 4 --wall 10x2 --overlap 4", "--overlap must be 0 to 3"),
+    ("steps.pbm --wall 10x2 --overlap -1", "--overlap must be"),
+    ("steps.pbm --wall 10x2 --gap -1", "--gap must be"),
+    ("steps.pbm --wall 10x2 --gap 72057594037927937", "--gap must be"),
+    ("steps.pbm --wall 6261x36028797018963968", "--wall would need a roll of over 2^56 rows"),
     ("steps.pbm --out ./steps.pbm", "--out would overwrite the pattern"),
     ("steps.pbm --dead 252", "must list nozzles from 0 to 251"),
   )

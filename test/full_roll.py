@@ -17,13 +17,15 @@ def packed(digits):
     return int(padded, 2).to_bytes(len(padded) // 8, "big")
 
 
-def check(pattern, rows, width, length, dead):
-    options = [f"--width={width}", f"--length={length}", f"--dead={dead}", "--out=roll.pbm"]
-    report = subprocess.run(
-        [os.environ["PROGRAM"], pattern, *options],
+def run(pattern, *options):
+    return subprocess.run(
+        [os.environ["PROGRAM"], pattern, *options, "--out=roll.pbm"],
         check=True, stdout=subprocess.PIPE, text=True, timeout=TIME_LIMIT_SECONDS,
     ).stdout
 
+
+def check(pattern, rows, width, length, dead):
+    report = run(pattern, f"--width={width}", f"--length={length}", f"--dead={dead}")
     tiled = [(row * (width // len(row) + 1))[:width] for row in rows]
     expected = [packed(row) for row in tiled]
     with open("roll.pbm", "rb") as picture:
@@ -36,6 +38,44 @@ def check(pattern, rows, width, length, dead):
 
     counts = [row.count("1") for row in tiled]
     dots = sum(counts[row % len(rows)] for row in range(length))
+    assert f"dots landed in place: {dots:,}\n" in report, report
+    assert report.endswith("result: perfect\n"), report
+
+
+def check_wall(pattern, rows, drop, overlap):
+    """Cuts up the roll for a wall of 4 m by 2.4 m, and compares each strip with the whole design."""
+    wall_width, height, width, gap = 47_244, 28_350, 6260, 150
+    options = [f"--wall={wall_width}x{height}", f"--drop={drop}", f"--overlap={overlap}"]
+    report = run(pattern, *options, "--dead=3,17,40-45")
+
+    # Moving a row down by the drop moves it one repeat to the right, which saves drawing most rows.
+    repeat_width, design = len(rows[0]), {}
+    repeats = -(-wall_width // repeat_width)
+    for start in range(len(rows)):
+        if start in design:
+            continue
+        y, digits = start, "".join(rows[(start - drop * i) % len(rows)] for i in range(repeats))
+        line = int(digits, 2)
+        while y not in design:
+            design[y] = line >> (len(digits) - wall_width)
+            y = (y + drop) % len(rows)
+            line = int(rows[y], 2) << (len(digits) - repeat_width) | line >> repeat_width
+
+    row_size, dots = (width + 7) // 8, 0
+    with open("roll.pbm", "rb") as picture:
+        assert picture.readline() + picture.readline() == b"P4\n6260 227850\n"
+        for strip in range(8):
+            if strip > 0:
+                assert not any(picture.read(gap * row_size)), f"{pattern}: a gap has ink"
+            right = strip * (width - overlap) + width
+            for y in range(height):
+                shown = (design[y % len(rows)] << right >> wall_width) & ((1 << width) - 1)
+                wanted = (shown << -width % 8).to_bytes(row_size, "big")
+                assert picture.read(row_size) == wanted, f"{pattern}: strip {strip}, row {y}"
+                dots += bin(shown).count("1")
+        assert picture.read() == b""
+    os.remove("roll.pbm")
+
     assert f"dots landed in place: {dots:,}\n" in report, report
     assert report.endswith("result: perfect\n"), report
 
@@ -65,3 +105,13 @@ for text in (
 ):
     Path("panel.pbm").write_bytes(b"P1\n6260 1001\n" + text.encode())
     check("panel.pbm", panel, 6260, 10_000, "3,17,40-45,80,143,200,251")
+
+ogee = (PATTERNS / "ogee.pbm").read_text().splitlines()[3:]
+check_wall(PATTERNS / "ogee.pbm", ogee, drop=0, overlap=0)
+check_wall(PATTERNS / "ogee.pbm", ogee, drop=len(ogee) // 2, overlap=118)
+check_wall("mural.pbm", mural, drop=2**56, overlap=118)
+
+# The slowest kind of wall: each dot is in another repeat, and no row is like another.
+thread = [str(rng.getrandbits(1)) for _ in range(30_011)]
+Path("thread.pbm").write_text("P1 1 30011 " + "".join(thread))
+check_wall("thread.pbm", thread, drop=7777, overlap=118)

@@ -72,7 +72,7 @@ def check_wall(pattern, rows, drop, overlap):
                 shown = (design[y % len(rows)] << right >> wall_width) & ((1 << width) - 1)
                 wanted = (shown << -width % 8).to_bytes(row_size, "big")
                 assert picture.read(row_size) == wanted, f"{pattern}: strip {strip}, row {y}"
-                dots += bin(shown).count("1")
+                dots += shown.bit_count()
         assert picture.read() == b""
     os.remove("roll.pbm")
 

@@ -1,4 +1,6 @@
 // What belongs on each row of the roll. The printer plays it, and the inspector compares with it.
+part proofs/design
+
 import ./dots
 import ./head { Roll, Tally, Width }
 import ./pattern { Pattern }
@@ -9,10 +11,12 @@ import ./wall { Strips }
 pub type Design { pub readonly tiling: Tiling, pub readonly strips: Strips? }
 
 pub spec fn Design.has_dot(self, x: Int, row: Int) -> Bool {
+  opaque
+
   strips = @strips else return @tiling.has_dot(x, row)
-  place = strips.place_of(row) else return false
-  wall_x = strips.left_of(place.strip) + x
-  wall_x < strips.wall.width and @tiling.has_dot(wall_x, place.y)
+  period = strips.wall.height + strips.gap
+  wall_x = strips.left_edge(row / period) + x
+  strips.is_in_a_strip(row) and wall_x < strips.wall.width and @tiling.has_dot(wall_x, row % period)
 }
 
 pub fn Design.new(take pattern: Pattern, drop: Size = 0, strips: Strips? = none) -> Design {
@@ -45,6 +49,7 @@ pub fn Design.tile(self, row: Int, width: Width, edit tiled: [u8]) {
   strips = @strips else return @tiling.draw(0, row, width, edit tiled)
   place = strips.place_of(row) else return tiled.fill(0)
   left = strips.left_of(place.strip)
+  proof index_splits(place.strip, place.y, strips.wall.height + strips.gap)
   @tiling.draw(left, place.y, min(width, strips.wall.width - left), edit tiled)
 }
 
@@ -63,13 +68,24 @@ pub fn Design.count_on(self, roll: Roll) -> Tally {
 
   claim result == @dots_down_to(roll.width, roll.length)
 
+  proof if @is_plain() { @plain_counts_alike(roll.width, roll.length) }
+  proof if @strips is none { @uncut_counts_alike(roll.width, roll.length) }
   if @is_plain() { return @tiling.pattern.count_on(roll) }
   strips = @strips else return @tiling.count_in(0, roll.width, roll.length)
   var total: Tally = 0
   for strip in 0..strips.count {
+    invariant total == @dots_down_to(roll.width, strips.top_of(strip))
+
+    proof @strip_adds_its_dots(strips, strip, strips.wall.height)
+    proof @gap_adds_no_dots(strips, strip, strips.gap)
+    prove strips.top_of(strip + 1) == strips.top_of(strip) + strips.wall.height + strips.gap
     left = strips.left_of(strip)
     total += @tiling.count_in(left, min(roll.width, strips.wall.width - left), strips.wall.height)
   }
 
+  // A gap after the last strip would have added nothing.
+  proof @gap_adds_no_dots(strips, strips.count - 1, strips.gap)
+  prove roll.length == strips.top_of(strips.count - 1) + strips.wall.height
+  prove strips.top_of(strips.count) == roll.length + strips.gap
   total
 }

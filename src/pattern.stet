@@ -63,6 +63,7 @@ pub fn Pattern.new(width: Extent, height: Extent, take rows: List<u8>) -> Patter
 // One repeat of what belongs in a row of the roll. The design goes on before row 0 too.
 pub fn Pattern.row(self, row: Int) -> [u8] {
   claim result == row_of(@rows, @width, row.floor_mod(@height))
+  claim every x: Size { dots.dot_at(result, x) == (x < @width and @has_dot(x, row)) }
 
   // On many processors a narrow division is several times quicker.
   index = if u32.of(row) is some(narrow) and u32.of(@height) is some(height) {
@@ -96,7 +97,7 @@ pub fn Pattern.rows_from(self, row: Size, count: Size) -> [u8] {
   rows
 }
 
-spec fn Pattern.dots_across(self, width: Int, row: Int) -> Int {
+pub spec fn Pattern.dots_across(self, width: Int, row: Int) -> Int {
   range_list(0, width).count(x => @has_dot(x, row))
 }
 

@@ -1,7 +1,9 @@
 // A pattern that's repeated without end, with each repeat some rows lower than the one to its left.
+part proofs/tiling
+
 import ./dots
 import ./head { Tally, Width }
-import ./pattern { Pattern }
+import ./pattern as patterns { Pattern }
 
 // Whether a pattern that's repeated with this drop has a dot at (x, y).
 pub spec fn has_dropped_dot(pattern: Pattern, drop: Int, x: Int, y: Int) -> Bool {
@@ -17,6 +19,12 @@ pub fn Tiling.new(take pattern: Pattern, drop: Size) -> Tiling {
   claim every x: Size, y: Int { result.has_dot(x, y) == has_dropped_dot(pattern, drop, x, y) }
 
   reduced = drop % pattern.height
+  prove every x: Size, y: Int {
+    has_dropped_dot(pattern, reduced, x, y) == has_dropped_dot(pattern, drop, x, y)
+  } by {
+    whole_heights_drop_nothing(pattern, drop, x, y)
+  }
+
   Tiling { pattern, drop: reduced }
 }
 
@@ -42,11 +50,29 @@ fn Tiling.doubled(self) -> Tiling {
   row_size = dots.bytes_for(width)
   var rows = List.filled(height * row_size, u8(0)), drawn = dots.blank_row(width)
   for y in 0..height {
+    invariant rows.size == height * row_size and drawn.size == dots.padded_size(width)
+    invariant every done in 0..y {
+      every x in 0..width {
+        dots.dot_at(patterns.row_of(rows, width, done), x) == @has_dot(x, done)
+      }
+    }
+
+    spec before = rows
     @draw(0, y, width, edit drawn)
     rows.chunk(y, row_size).copy_from(drawn[..row_size])
+    prove patterns.row_of(rows, width, y) == drawn[..row_size]
+    prove every done in 0..y {
+      patterns.row_of(rows, width, done) == patterns.row_of(before, width, done)
+    }
   }
 
-  Tiling(Pattern(width, height, rows), 2 * @drop % height)
+  pair = Pattern(width, height, rows)
+  prove @has_pair(pair)
+  prove every x: Size, y: Int { has_dropped_dot(pair, 2 * @drop, x, y) == @has_dot(x, y) } by {
+    @pairs_drop_twice_as_far(pair, x, y)
+  }
+
+  Tiling(pair, 2 * @drop)
 }
 
 // Fills a padded row with the `width` dots that start at (left, y).
@@ -60,7 +86,23 @@ pub fn Tiling.draw(self, left: Size, y: Int, width: Width, edit drawn: [u8]) {
 
   drawn.fill(0)
   var x: Size = 0, column = left % @pattern.width, row = @row_in(left / @pattern.width, y)
+  spec var repeat = left / @pattern.width
   while x < width {
+    invariant x <= width and 0 <= column < @pattern.width and repeat >= 0
+    invariant x == width or left + x == repeat * @pattern.width + column
+    invariant @is_row_in(row, repeat, y)
+    invariant every at in 0..width {
+      dots.dot_at(drawn, at) == (at < x and @has_dot(left + at, y))
+    }
+
+    prove every at in x..x + @pattern.width - column {
+      @has_dot(left + at, y) == @pattern.has_dot(column + at - x, row)
+    } by {
+      @repeat_has_dot(row, repeat, y, column + at - x)
+    }
+
+    proof @next_repeat_is_lower(row, repeat, y)
+    spec repeat += 1
     dots.paste(edit drawn, x, @pattern.row(row), column)
     x = min(x + @pattern.width - column, width)
     column = 0
@@ -93,9 +135,15 @@ pub fn Tiling.count_in(self, left: Size, width: Width, height: Size) -> Tally {
   (along, rows_left) = (height / @pattern.height, height % @pattern.height)
   var total: Tally = 0, drawn = dots.blank_row(width)
   for y in 0..min(@pattern.height, height) {
+    invariant drawn.size == dots.padded_size(width)
+    invariant total
+      == along * @dots_down_to(left, width, y) + @dots_down_to(left, width, min(y, rows_left))
+
     @draw(left, y, width, edit drawn)
+    proof @drawn_row_has_same_count(left, width, y, drawn)
     total += i128(dots.count_before(drawn, width)) * (along + Int(y < rows_left))
   }
 
+  proof @repeats_along(left, width, along, rows_left)
   total
 }

@@ -66,16 +66,22 @@ pub fn Strips.new(wall: Wall, width: Width, overlap: Size, gap: Size) -> Strips 
 }
 
 // Where on the wall a strip's left edge hangs.
+pub spec fn Strips.left_edge(self, strip: Int) -> Int { strip * (@roll.width - @overlap) }
+
 pub fn Strips.left_of(self, strip: Size) -> Size {
   require strip < @count
 
-  claim result == strip * (@roll.width - @overlap) and result < @wall.width
+  claim result == @left_edge(strip) and result < @wall.width
 
   strip * (@roll.width - @overlap)
 }
 
 // The row of the roll that a strip starts at.
 pub spec fn Strips.top_of(self, strip: Int) -> Int { strip * (@wall.height + @gap) }
+
+pub spec fn Strips.is_in_a_strip(self, row: Int) -> Bool {
+  0 <= row < @roll.length and row % (@wall.height + @gap) < @wall.height
+}
 
 // A row of a strip, where y counts down from the top of the wall.
 pub data Place { strip: Size, y: Size }
@@ -85,6 +91,8 @@ pub fn Strips.place_of(self, row: Int) -> Place? {
   claim if result is some(place) {
     place.strip < @count and place.y < @wall.height and row == @top_of(place.strip) + place.y
   }
+
+  claim (result is not none) == @is_in_a_strip(row)
 
   if not (0 <= row < @roll.length) { return none }
   (strip, y) = (row / (@wall.height + @gap), row % (@wall.height + @gap))

@@ -93,6 +93,15 @@ proof fn shifts_move_dots(word: u64, shift: Int) {
   }
 }
 
+proof fn next_byte_fills_word(word: u64, next: u8, shift: Int) {
+  require 0 <= shift < 8
+
+  claim every k in 0..64 {
+    be_has((word <<% shift) | (u64(next) >> (8 - shift)), k)
+      == if k + shift < 64 { be_has(word, k + shift) } else { be_has(u64(next), k + shift - 8) }
+  }
+}
+
 proof fn or_joins_dots(word: u64, other: u64) {
   claim every k in 0..64 {
     be_has(word | other, k) == (be_has(word, k) or be_has(other, k))

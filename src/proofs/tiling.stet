@@ -1,0 +1,111 @@
+// The arithmetic of drops, and of counting rows that come round again.
+part of tiling
+
+proof fn whole_heights_wrap(row: Int, times: Int, height: Int) {
+  require height > 0
+
+  claim (row + times * height).floor_mod(height) == row.floor_mod(height)
+}
+
+proof fn whole_heights_drop_nothing(pattern: Pattern, drop: Size, x: Int, y: Int) {
+  claim has_dropped_dot(pattern, drop % pattern.height, x, y)
+    == has_dropped_dot(pattern, drop, x, y)
+
+  (repeat, height) = (x / pattern.width, pattern.height)
+  prove y - drop % height * repeat == y - drop * repeat + drop / height * repeat * height
+  whole_heights_wrap(y - drop * repeat, drop / height * repeat, height)
+}
+
+// Whether `row` is the row of the pattern that a repeat has at this height.
+spec fn Tiling.is_row_in(self, row: Int, repeat: Int, y: Int) -> Bool {
+  row == (y - @drop * repeat).floor_mod(@pattern.height)
+}
+
+proof fn Tiling.next_repeat_is_lower(self, row: Int, repeat: Int, y: Int) {
+  require @is_row_in(row, repeat, y)
+
+  spec next = row + if row < @drop { @pattern.height - @drop } else { -@drop }
+  claim @is_row_in(next, repeat + 1, y)
+
+  times = (y - @drop * repeat).floor_div(@pattern.height) - Int(row < @drop)
+  prove y - @drop * (repeat + 1) == next + times * @pattern.height
+  whole_heights_wrap(next, times, @pattern.height)
+}
+
+proof fn Tiling.repeat_has_dot(self, row: Int, repeat: Int, y: Int, column: Int) {
+  require @is_row_in(row, repeat, y), 0 <= repeat, 0 <= column < @pattern.width
+
+  claim @has_dot(repeat * @pattern.width + column, y) == @pattern.has_dot(column, row)
+
+  index_splits(repeat, column, @pattern.width)
+  prove row.floor_mod(@pattern.height) == row
+}
+
+// Moving right by whole repeats, and down by their drops, comes to the same dot.
+proof fn Tiling.repeats_line_up(self, x: Int, y: Int, repeats: Int) {
+  require 0 <= x, 0 <= repeats
+
+  claim @has_dot(x + repeats * @pattern.width, y) == @has_dot(x, y - @drop * repeats)
+
+  width = @pattern.width
+  division_is_unique(x + repeats * width, width, x / width + repeats, x % width)
+  prove y - @drop * (x / width + repeats) == y - @drop * repeats - @drop * (x / width)
+}
+
+proof fn Tiling.rows_come_round(self, x: Int, y: Int, times: Int) {
+  claim @has_dot(x, y + times * @pattern.height) == @has_dot(x, y)
+
+  whole_heights_wrap(y - @drop * (x / @pattern.width), times, @pattern.height)
+}
+
+// Whether a pattern is two of the tiling's repeats, side by side.
+spec fn Tiling.has_pair(self, pair: Pattern) -> Bool {
+  pair.width == 2 * @pattern.width
+    and pair.height == @pattern.height
+    and every y in 0..pair.height {
+      every x in 0..pair.width { pair.has_dot(x, y) == @has_dot(x, y) }
+    }
+}
+
+proof fn Tiling.pairs_drop_twice_as_far(self, pair: Pattern, x: Size, y: Int) {
+  require @has_pair(pair)
+
+  claim has_dropped_dot(pair, 2 * @drop, x, y) == @has_dot(x, y)
+
+  (pairs, column) = (x / pair.width, x % pair.width)
+  lowered = y - 2 * @drop * pairs
+  row = lowered.floor_mod(pair.height)
+  prove column % pair.width == column and row.floor_mod(pair.height) == row
+  prove has_dropped_dot(pair, 2 * @drop, x, y) == pair.has_dot(column, row)
+  prove pair.has_dot(column, row) == @has_dot(column, row)
+  @rows_come_round(column, row, lowered.floor_div(pair.height))
+  prove @has_dot(column, row) == @has_dot(column, lowered)
+  @repeats_line_up(column, y, 2 * pairs)
+  prove column + 2 * pairs * @pattern.width == x
+}
+
+proof fn Tiling.drawn_row_has_same_count(self, left: Int, width: Int, y: Int, drawn: [u8]) {
+  require every x in 0..width { dots.dot_at(drawn, x) == @has_dot(left + x, y) }
+
+  claim dots.dots_before(drawn, width) == @dots_across(left, width, y)
+}
+
+proof fn Tiling.repeats_along(self, left: Int, width: Int, times: Int, rest: Int) {
+  require 0 <= times, 0 <= rest <= @pattern.height
+  decreases (times, rest)
+
+  claim @dots_down_to(left, width, times * @pattern.height + rest)
+    == times * @dots_down_to(left, width, @pattern.height) + @dots_down_to(left, width, rest)
+
+  if rest > 0 {
+    @repeats_along(left, width, times, rest - 1)
+    y = times * @pattern.height + rest - 1
+    prove every x in 0..width { @has_dot(left + x, y) == @has_dot(left + x, rest - 1) } by {
+      @rows_come_round(left + x, rest - 1, times)
+    }
+
+    prove @dots_across(left, width, y) == @dots_across(left, width, rest - 1)
+  } else if times > 0 {
+    @repeats_along(left, width, times - 1, @pattern.height)
+  }
+}

@@ -78,14 +78,11 @@ pub fn Design.count_on(self, roll: Roll) -> Tally {
 
     proof @strip_adds_its_dots(strips, strip, strips.wall.height)
     proof @gap_adds_no_dots(strips, strip, strips.gap)
-    prove strips.top_of(strip + 1) == strips.top_of(strip) + strips.wall.height + strips.gap
     left = strips.left_of(strip)
     total += @tiling.count_in(left, min(roll.width, strips.wall.width - left), strips.wall.height)
   }
 
   // A gap after the last strip would have added nothing.
   proof @gap_adds_no_dots(strips, strips.count - 1, strips.gap)
-  prove roll.length == strips.top_of(strips.count - 1) + strips.wall.height
-  prove strips.top_of(strips.count) == roll.length + strips.gap
   total
 }

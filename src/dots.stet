@@ -247,11 +247,6 @@ inline fn word_from(row: [u8], x: Size) -> u64 {
   ninth = if x / 8 + 8 < row.size { row[x / 8 + 8] } else { 0 }
   proof swapping_keeps_dots(row[x / 8..].load_le64_padded())
   prove every k in 0..64 { be_has(first, k) == dot_at(row[x / 8..], k) }
-  prove every k in 0..64 { be_has(first, k) == dot_at(row, x / 8 * 8 + k) }
-  prove every k in 0..8 {
-    be_has(u64(ninth), 56 + k) == dot_at(row, x / 8 * 8 + 64 + k)
-  }
-
   proof next_byte_fills_word(first, ninth, x % 8)
   (first <<% (x % 8)) | (u64(ninth) >> (8 - x % 8))
 }

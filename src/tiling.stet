@@ -21,8 +21,6 @@ pub fn Tiling.new(take pattern: Pattern, drop: Size) -> Tiling {
   reduced = drop % pattern.height
   prove every x: Size, y: Int {
     has_dropped_dot(pattern, reduced, x, y) == has_dropped_dot(pattern, drop, x, y)
-  } by {
-    whole_heights_drop_nothing(pattern, drop, x, y)
   }
 
   Tiling { pattern, drop: reduced }
@@ -50,7 +48,6 @@ fn Tiling.doubled(self) -> Tiling {
   row_size = dots.bytes_for(width)
   var rows = List.filled(height * row_size, u8(0)), drawn = dots.blank_row(width)
   for y in 0..height {
-    invariant rows.size == height * row_size and drawn.size == dots.padded_size(width)
     invariant every done in 0..y {
       every x in 0..width {
         dots.dot_at(patterns.row_of(rows, width, done), x) == @has_dot(x, done)
@@ -60,14 +57,12 @@ fn Tiling.doubled(self) -> Tiling {
     spec before = rows
     @draw(0, y, width, edit drawn)
     rows.chunk(y, row_size).copy_from(drawn[..row_size])
-    prove patterns.row_of(rows, width, y) == drawn[..row_size]
     prove every done in 0..y {
       patterns.row_of(rows, width, done) == patterns.row_of(before, width, done)
     }
   }
 
   pair = Pattern(width, height, rows)
-  prove @has_pair(pair)
   prove every x: Size, y: Int { has_dropped_dot(pair, 2 * @drop, x, y) == @has_dot(x, y) } by {
     @pairs_drop_twice_as_far(pair, x, y)
   }
@@ -101,7 +96,6 @@ pub fn Tiling.draw(self, left: Size, y: Int, width: Width, edit drawn: [u8]) {
       @repeat_has_dot(row, repeat, y, column + at - x)
     }
 
-    proof @next_repeat_is_lower(row, repeat, y)
     spec repeat += 1
     dots.paste(edit drawn, x, @pattern.row(row), column)
     x = min(x + @pattern.width - column, width)

@@ -18,7 +18,6 @@ pub proof fn each_strip_shows_its_place(
     == (wall_x < strips.wall.width and design.tiling.has_dot(wall_x, y))
 
   index_splits(strip, y, strips.wall.height + strips.gap)
-  prove strips.top_of(strip) <= strips.top_of(strips.count - 1)
 }
 
 spec fn covers(strips: Strips, strip: Int, wall_x: Int) -> Bool {
@@ -41,8 +40,6 @@ pub proof fn gaps_are_blank(design: Design, strips: Strips, strip: Int, x: Int, 
   require strips.top_of(strip) + strips.wall.height <= row < strips.top_of(strip + 1)
 
   claim not design.has_dot(x, row)
-
-  index_splits(strip, row - strips.top_of(strip), strips.wall.height + strips.gap)
 }
 
 proof fn Design.plain_counts_alike(self, width: Int, end: Int) {
@@ -100,7 +97,6 @@ proof fn Design.gap_adds_no_dots(self, strips: Strips, strip: Int, rows: Int) {
 
   if rows > 0 {
     @gap_adds_no_dots(strips, strip, rows - 1)
-    prove bottom >= 0
     prove every x in 0..width { not @has_dot(x, bottom + rows - 1) } by {
       gaps_are_blank(self, strips, strip, x, bottom + rows - 1)
     }

@@ -1,44 +1,15 @@
 // The arithmetic of drops, and of counting rows that come round again.
 part of tiling
 
-proof fn whole_heights_wrap(row: Int, times: Int, height: Int) {
-  require height > 0
-
-  claim (row + times * height).floor_mod(height) == row.floor_mod(height)
-}
-
-proof fn whole_heights_drop_nothing(pattern: Pattern, drop: Size, x: Int, y: Int) {
-  claim has_dropped_dot(pattern, drop % pattern.height, x, y)
-    == has_dropped_dot(pattern, drop, x, y)
-
-  (repeat, height) = (x / pattern.width, pattern.height)
-  prove y - drop % height * repeat == y - drop * repeat + drop / height * repeat * height
-  whole_heights_wrap(y - drop * repeat, drop / height * repeat, height)
-}
-
 // Whether `row` is the row of the pattern that a repeat has at this height.
 spec fn Tiling.is_row_in(self, row: Int, repeat: Int, y: Int) -> Bool {
   row == (y - @drop * repeat).floor_mod(@pattern.height)
-}
-
-proof fn Tiling.next_repeat_is_lower(self, row: Int, repeat: Int, y: Int) {
-  require @is_row_in(row, repeat, y)
-
-  spec next = row + if row < @drop { @pattern.height - @drop } else { -@drop }
-  claim @is_row_in(next, repeat + 1, y)
-
-  times = (y - @drop * repeat).floor_div(@pattern.height) - Int(row < @drop)
-  prove y - @drop * (repeat + 1) == next + times * @pattern.height
-  whole_heights_wrap(next, times, @pattern.height)
 }
 
 proof fn Tiling.repeat_has_dot(self, row: Int, repeat: Int, y: Int, column: Int) {
   require @is_row_in(row, repeat, y), 0 <= repeat, 0 <= column < @pattern.width
 
   claim @has_dot(repeat * @pattern.width + column, y) == @pattern.has_dot(column, row)
-
-  index_splits(repeat, column, @pattern.width)
-  prove row.floor_mod(@pattern.height) == row
 }
 
 // Moving right by whole repeats, and down by their drops, comes to the same dot.
@@ -46,16 +17,10 @@ proof fn Tiling.repeats_line_up(self, x: Int, y: Int, repeats: Int) {
   require 0 <= x, 0 <= repeats
 
   claim @has_dot(x + repeats * @pattern.width, y) == @has_dot(x, y - @drop * repeats)
-
-  width = @pattern.width
-  division_is_unique(x + repeats * width, width, x / width + repeats, x % width)
-  prove y - @drop * (x / width + repeats) == y - @drop * repeats - @drop * (x / width)
 }
 
 proof fn Tiling.rows_come_round(self, x: Int, y: Int, times: Int) {
   claim @has_dot(x, y + times * @pattern.height) == @has_dot(x, y)
-
-  whole_heights_wrap(y - @drop * (x / @pattern.width), times, @pattern.height)
 }
 
 // Whether a pattern is two of the tiling's repeats, side by side.
@@ -76,12 +41,8 @@ proof fn Tiling.pairs_drop_twice_as_far(self, pair: Pattern, x: Size, y: Int) {
   lowered = y - 2 * @drop * pairs
   row = lowered.floor_mod(pair.height)
   prove column % pair.width == column and row.floor_mod(pair.height) == row
-  prove has_dropped_dot(pair, 2 * @drop, x, y) == pair.has_dot(column, row)
-  prove pair.has_dot(column, row) == @has_dot(column, row)
   @rows_come_round(column, row, lowered.floor_div(pair.height))
-  prove @has_dot(column, row) == @has_dot(column, lowered)
   @repeats_line_up(column, y, 2 * pairs)
-  prove column + 2 * pairs * @pattern.width == x
 }
 
 proof fn Tiling.drawn_row_has_same_count(self, left: Int, width: Int, y: Int, drawn: [u8]) {
@@ -100,9 +61,7 @@ proof fn Tiling.repeats_along(self, left: Int, width: Int, times: Int, rest: Int
   if rest > 0 {
     @repeats_along(left, width, times, rest - 1)
     y = times * @pattern.height + rest - 1
-    prove every x in 0..width { @has_dot(left + x, y) == @has_dot(left + x, rest - 1) } by {
-      @rows_come_round(left + x, rest - 1, times)
-    }
+    prove every x in 0..width { @has_dot(left + x, y) == @has_dot(left + x, rest - 1) }
 
     prove @dots_across(left, width, y) == @dots_across(left, width, rest - 1)
   } else if times > 0 {

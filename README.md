@@ -25,11 +25,21 @@ The second job here is refused, since those four nozzles are the only ones that 
     tmp/wallpaper patterns/fans.pbm --width 800 --length 600 --clogged 17,80,143 --out tmp/roll.pbm
     tmp/wallpaper patterns/trellis.pbm --dead 7,70,133,196
 
+To paper a wall, give its size in dots. This prints one roll of eight strips for 4 m by 2.4 m, with
+blank gaps to cut along. They hang from left to right, sharing 1 cm at each seam, and every repeat is
+65 rows lower than the one to its left. The report also gives the wall's size and the number of strips.
+
+    tmp/wallpaper patterns/ogee.pbm --wall 47244x28350 --overlap 118 --drop 65
+
 | Argument | Meaning |
 |-|-|
 | `PATTERN` | One repeat of the design, of any size, as a PBM picture (P1 or P4). patterns/ has three. |
 | `--width DOTS` | The roll's width, up to the carriage's 65,536 dots. |
-| `--length ROWS` | The roll's length, up to 2^56 rows. |
+| `--length ROWS` | A plain roll's length, up to 2^56 rows. It can't be used with `--wall`. |
+| `--drop ROWS` | Sets each repeat this much lower than the one to its left, from 0 (the default) to 2^56. |
+| `--wall WIDTHxHEIGHT` | Prints as few strips as cover this wall. Each side, and the roll, may be up to 2^56. |
+| `--overlap DOTS` | What a wall's neighbouring strips share, from 0 (the default) to the width less 1. |
+| `--gap ROWS` | The blank paper between a wall's strips, from 0 to 2^56. The default is 150. |
 | `--dead LIST` | The dead nozzles, from 0 to 251. |
 | `--clogged LIST` | More dead nozzles, which the driver isn't told about. |
 | `--out FILE` | Saves what landed as a PBM picture. |
@@ -45,18 +55,24 @@ output couldn't be written, and 4 if the job is refused.
   one was.
 - **Dead nozzles** (src/plan.stet). A row's four nozzles take turns along it, and a dead one's turns
   are dealt out to the healthy ones.
-- **Firing format** (src/device.stet). The printer has the pattern in its memory. A pass says which
+- **Design** (src/design.stet). What belongs on each row comes from the pattern and its drop
+  (src/tiling.stet), and from where a wall's strips lie (src/wall.stet). It's worked out when needed.
+- **Firing format** (src/device.stet). The printer has the design in its memory. A pass says which
   of its rows the nozzles play and how many ticks each column waits. It also gives each nozzle a
   64-bit word, with the positions along the row, modulo 64, at which it may fire.
 
 src/driver.stet sends every pass, src/simulator.stet turns each into ink, and src/inspector.stet
 checks the rows once they've left the head. src/paper.stet holds a row as one word, which says where
-it has the pattern's dots. Only a row that gets misplaced or doubled ink is held dot by dot.
+it has the design's dots. Only a row that gets misplaced or doubled ink is held dot by dot.
 
 ## Speed and memory
 These were measured by hand, on one core of a shared machine whose times vary twofold. Printing
 takes time by the row, whatever the width, and saving goes at the disk's speed. Memory is about
-2.1 MB plus a bit for each dot of the pattern, however long the roll.
+2.1 MB plus a bit for each dot of the pattern, however long the roll or large the wall.
+
+With a drop or a wall, counting the dots also draws one repeat's height of each strip. A pattern under
+64 dots wide is then first widened, to be drawn a word at a time, which takes up to 24 bytes for each
+of its rows.
 
 | Roll | Dot positions | Time | Peak memory |
 |-|-:|-:|-:|
@@ -68,9 +84,14 @@ takes time by the row, whatever the width, and saving goes at the disk's speed. 
 | 1 by 300,000,000, the slowest shape | 300 million | 0.8 s | 2.1 MB |
 | Standard, with every nozzle clogged | 743 million | 0.2 s | 2.1 MB |
 | 1 by 300,000,000, with every nozzle clogged | 300 million | 25 s | 2.1 MB |
+| A wall of 4 m by 2.4 m, with a drop | 1.4 billion | under 0.01 s | 2.1 MB |
+| The same, saved (178 MB) | 1.4 billion | 0.4 s | 2.4 MB |
+| The same, of a 1 by 30,011 design, with every nozzle clogged | 1.4 billion | 2.4 s | 2.8 MB |
+| A wall 1,000 times as wide | 1.3 trillion | 1.1 s | 2.1 MB |
 
 ## What's checked
-**Proved,** for every roll, pattern and set of dead nozzles. The longer proofs are in src/proofs/.
+**Proved,** for every roll, wall, pattern, drop and set of dead nozzles. The longer proofs are in
+src/proofs/.
 - **Dead nozzles.** The plan's dead nozzles are just those in any `--dead` list, and no pass lets one
   of them fire.
 - **Refusals.** A job with a row that no healthy nozzle crosses is never accepted. A job is only
@@ -81,9 +102,13 @@ takes time by the row, whatever the width, and saving goes at the disk's speed. 
   plays it. A nozzle that's off the end of the roll never fires.
 - **The simulator.** Whatever a sweep's orders, it adds just the ink that following each drop would
   (src/jet.stet), and counts every doubled, spilled and misfired drop.
-- **Tiling.** A tiled row has the pattern's dots, repeated from the roll's left edge and first row,
-  and no others. The printer and the inspector share that code, and whole rows aren't drawn to be
-  compared, so it's these proofs and not each run that vouch for them.
+- **Tiling.** A tiled row has the pattern's dots, repeated with the drop that was asked for, and no
+  others. The printer and the inspector share that code, and whole rows aren't drawn to be compared,
+  so it's these proofs and not each run that vouch for them.
+- **Walls.** The strips are as few as cover the wall, and the roll is just as long as they and their
+  gaps need. What belongs on a strip is the one unbroken design at the place where it hangs, so
+  neighbours match at every seam. Nothing belongs in a gap or past the wall's edge. Those are the dots
+  that the printer plays, and that the report counts against.
 - **The report's counts.** Dots in the pattern, missing dots and stray dots are what a count of every
   position on the whole roll gives. That includes the rows and bands that the inspector skips as
   whole. A roll is perfect just when all five counts of faults are 0, and no other job exits with 0.
@@ -94,8 +119,8 @@ takes time by the row, whatever the width, and saving goes at the disk's speed. 
   Saving holds at most one 128 KB block.
 
 **Where the proofs stop:**
-- They start from the pattern and the nozzle lists as they were read, and end at the report's numbers
-  and the rows that are drawn for the picture.
+- They start from the pattern and the options as they were read, and end at the report's numbers and
+  the rows that are drawn for the picture.
 - If `--out` is a link or is under /dev, Stet's library saves it. What's said here of drafts and blocks
   doesn't cover that.
 - They're about calls that return, so they don't rule out a panic or say how long a job takes.
@@ -104,16 +129,18 @@ takes time by the row, whatever the width, and saving goes at the disk's speed. 
 
 **Only tested:**
 - Those measurements and that order. Tests follow each drop on a slow, plain printer that has its
-  own, and a script compares full-size rolls byte for byte with its own tiling.
+  own, and a script compares full-size rolls and walls byte for byte with its own tiling.
 - That a job with no clogs ends as perfect. The driver, the simulator and the counts are each proved,
   but no claim joins the three.
-- Reading patterns, even one that's being rewritten, and reading options and nozzle lists.
+- Reading patterns, even one that's being rewritten, and reading options and nozzle lists. That
+  includes which options may go together.
 - The report's text, the place of the first flaw, and the exit codes other than 0.
 - That the picture's header and every band reach the file, that it's saved whole or not at all, and
   that Ctrl-C leaves no draft behind.
-- That a whole job's memory stays flat. A test prints millions of rows under a limit of 512 KB, with
-  and without clogs. That leaves out reading the pattern and writing the file.
-- Speed. The script only fails if a roll takes 30 seconds.
+- That a whole job's memory stays flat. Tests print millions of rows, and walls of over 150,000
+  strips, under a limit of 512 KB, with and without clogs. That leaves out reading the pattern and
+  writing the file.
+- Speed. The script only fails if a roll or a wall takes 30 seconds.
 
 **Checked on every run:** that the carriage goes each way in turn, and that a draft of the picture has
 the size that its header gives. The program panics if not.

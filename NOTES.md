@@ -1,22 +1,28 @@
 # Notes
 
 ## Open questions
-None.
+- What should happen when a row's four nozzles are all weak or dead, with at least one only weak? The
+  ticket on `--weak` gives their share to nobody. Rules 1 and 4 say that the row is still printed, so
+  for now those weak nozzles all keep working, just as without `--weak`, and aren't counted as rested.
+  The other choices are to wear out one of them and rest the others, or to refuse the job.
 
 ## Rules that must always hold
 1. Every dot of the pattern lands exactly once, in its proper place, even at the roll's two ends. So
-   does every dot of every strip of a wall, dead nozzles or not.
+   does every dot of every strip of a wall, dead or weak nozzles or not.
 2. No ink lands anywhere else, on the paper or off it. That includes the gaps between strips, and
    whatever is past the wall's right edge.
 3. A dead nozzle is never fired.
 4. If some row of the roll has no healthy nozzle, the job is refused before anything is printed, even
-   if that row is blank or in a gap. Dead nozzles stop a job for no other reason.
+   if that row is blank or in a gap. Dead nozzles stop a job for no other reason. A weak nozzle
+   counts as healthy here, so weak ones never stop a job.
 5. The report tells me what really landed, and never calls a spoiled roll good.
 6. A longer roll, a larger wall or more strips take no more memory.
 7. On a roll of ordinary width, a few hundred million dot positions take seconds at most. So does a
    wall of 4 m by 2.4 m, with or without a drop.
 8. Cut from a perfect roll and hung in order, with their overlaps, the strips show the unbroken
    design over the whole wall, dot for dot at every seam.
+9. A nozzle that the report counts as rested fired no drop in that job.
+10. The teammates of a rested nozzle share its work as evenly as they would a dead one's.
 
 ## Other rules
 - The design starts at the roll's first row and left edge, or at a wall's top left corner, and is cut
@@ -34,7 +40,15 @@ None.
 - The head may hang over the roll's ends, so the first and last rows are woven like any others.
 - The printer may hold the pattern, so long as every pass is sent and simulated.
 - A roll under 63 rows long isn't crossed by every nozzle, and the ones that miss it can't stop it.
-- `--dead` and `--clogged` can be repeated, and their lists add up. An empty list names no nozzle.
+- `--dead`, `--weak` and `--clogged` can be repeated, and their lists add up. An empty list names no
+  nozzle. A nozzle that's both weak and dead is simply dead.
+- A weak nozzle is rested unless it crosses the roll and has no teammate that's neither dead nor weak.
+  So one that misses a short roll always counts as rested. One that's kept at work never does, even
+  if its rows are blank or the roll is too narrow for its turn to come.
+- Clogs play no part in choosing who rests. A clogged nozzle does no harm while it's rested, and a
+  clogged teammate loses the extra dots that it was given too.
+- With any `--weak`, even an empty one, the report has `weak nozzles rested` straight after `passes`.
+  A job with weak nozzles takes the same passes, and about as long as one with as many dead.
 - A pattern file holds one picture. One with anything but blanks or P1 comments after it is refused.
 - A P4 file with blanks after its rows is refused too if the rows start with what looks like a blank
   line, as when its header ends in CR LF. There's no telling which end has the spare bytes.

@@ -1,8 +1,13 @@
 import ./head { Roll }
 import ./model { Drop, Noise, PlainPrinter }
 
-fn drops_for(design: Noise, roll: Roll, dead: NozzleSet) -> List<Drop> {
-  var driver = Driver(Plan(roll, dead)), printer = PlainPrinter { width: roll.width, design }
+fn drops_for(
+  design: Noise,
+  roll: Roll,
+  dead: NozzleSet,
+  weak: NozzleSet = NozzleSet {},
+) -> List<Drop> {
+  var driver = Driver(Plan(roll, dead, weak)), printer = PlainPrinter { width: roll.width, design }
   with Printer = edit printer {
     while not driver.is_done() { driver.print_pass() }
   }
@@ -46,4 +51,28 @@ test "any design, roll and dead nozzles" (noise: Noise, width: Few, length: Few,
   })
 
   expect is_exact(noise, Roll { width, length }, dead)
+}
+
+// About three nozzles in four are weak, so many teams have no sound one.
+test "any weak nozzles fire only on rows that no sound one crosses" (
+  noise: Noise,
+  width: Few,
+  length: Few,
+  spared: u8,
+) {
+  (roll, chance) = (Roll { width, length }, Noise { width: 252, height: 3, seed: spared })
+  dead = NozzleSet.where_true(nozzle => {
+    nozzle / 63 != (nozzle % 63 + spared) % 4 and chance.has_dot(nozzle, 0)
+  })
+
+  weak = NozzleSet.where_true(nozzle => chance.has_dot(nozzle, 1) or chance.has_dot(nozzle, 2))
+  drops = drops_for(noise, roll, dead, weak)
+  expect drops.map(drop => (drop.row, drop.x)).sorted() == noise.dots(roll)
+
+  plan = Plan(roll, dead, weak)
+  for nozzle in Set.of(drops.map(drop => drop.nozzle)) {
+    expect not dead.has(nozzle) and not plan.rests(nozzle)
+    team = [0, 63, 126, 189].map(offset => nozzle % 63 + offset)
+    expect not weak.has(nozzle) or team.all(mate => dead.has(mate) or weak.has(mate))
+  }
 }

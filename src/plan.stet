@@ -1,7 +1,8 @@
 // Which nozzle prints each dot of a roll.
 //
-// The four nozzles of a team take turns along their row. A dead nozzle's turns are dealt out evenly
-// to its healthy teammates, who also keep their own.
+// The four nozzles of a team take turns along their row. An *idle* nozzle is one that's dead, or
+// weak and being rested. Its turns are dealt out evenly to its working teammates, who also keep
+// their own.
 import masks
 import ./head { Nozzle, NozzleSet, Roll, Turns }
 import ./weave { Team }
@@ -12,19 +13,21 @@ pub const period = 64
 pub type Plan {
   pub readonly roll: Roll,
   pub readonly dead: NozzleSet,
+  pub readonly weak: NozzleSet,
+  pub readonly idle: NozzleSet,
   pub readonly turns: [Turns; head.nozzle_count],
 }
   claim every row in 0..min(@roll.length, weave.advance) {
-    has_healthy_nozzle(@dead, weave.team_for_row(row))
+    has_working_nozzle(@idle, weave.team_for_row(row))
   }
-  claim every nozzle in 0..head.nozzle_count { are_turns_of(@turns[nozzle], @dead, nozzle) }
+  claim every nozzle in 0..head.nozzle_count { are_turns_of(@turns[nozzle], @idle, nozzle) }
   claim every nozzle: Nozzle {
-    if @dead.has(nozzle) { @turns[nozzle] == 0 }
+    if @dead.has(nozzle) or @idle.has(nozzle) { @turns[nozzle] == 0 }
   }
 
-spec fn are_turns_of(turns: Turns, dead: NozzleSet, nozzle: Nozzle) -> Bool {
+spec fn are_turns_of(turns: Turns, idle: NozzleSet, nozzle: Nozzle) -> Bool {
   every x in 0..period {
-    head.has_turn(turns, x) == (owner(dead, weave.team_of(nozzle), x) == nozzle)
+    head.has_turn(turns, x) == (owner(idle, weave.team_of(nozzle), x) == nozzle)
   }
 }
 
@@ -39,8 +42,11 @@ UnprintableRow is Shown {
   }
 }
 
-pub fn Plan.new(roll: Roll, dead: NozzleSet) -> Plan fails UnprintableRow {
-  claim if succeeds { result.roll == roll and result.dead == dead }
+pub fn Plan.new(roll: Roll, dead: NozzleSet, weak: NozzleSet = NozzleSet {}) -> Plan
+    fails UnprintableRow {
+  claim if succeeds {
+    result.roll == roll and result.dead == dead and result.weak == weak
+  }
 
   // A job is only refused for a row of the roll that no healthy nozzle would cross in any pass.
   claim if fails UnprintableRow { row } {
@@ -51,47 +57,61 @@ pub fn Plan.new(roll: Roll, dead: NozzleSet) -> Plan fails UnprintableRow {
 
   // After one advance, the teams come round again in the same order.
   for row in 0..min(roll.length, weave.advance) {
-    if not has_healthy_nozzle(dead, weave.team_for_row(row)) { fail UnprintableRow { row } }
+    if not has_working_nozzle(dead, weave.team_for_row(row)) { fail UnprintableRow { row } }
   }
 
+  idle = idle_nozzles(roll, dead, weak)
   var turns = [u64(0); head.nozzle_count]
-  for nozzle in 0..head.nozzle_count { turns[nozzle] = turns_of(dead, nozzle) }
+  for nozzle in 0..head.nozzle_count { turns[nozzle] = turns_of(idle, nozzle) }
 
-  Plan { roll, dead, turns }
+  Plan { roll, dead, weak, idle, turns }
 }
 
-fn turns_of(dead: NozzleSet, nozzle: Nozzle) -> Turns {
-  claim are_turns_of(result, dead, nozzle)
-  claim if dead.has(nozzle) { result == 0 }
-
-  if dead.has(nozzle) { return 0 }
-  masks.bitmask_x64(x => owner(dead, weave.team_of(nozzle), x) == nozzle)
+// Every dot has to land, so a team with only weak and dead nozzles keeps its weak ones at work,
+// unless the roll ends before that team's first row.
+fn idle_nozzles(roll: Roll, dead: NozzleSet, weak: NozzleSet) -> NozzleSet {
+  ailing = NozzleSet.where_true(nozzle => dead.has(nozzle) or weak.has(nozzle))
+  NozzleSet.where_true(nozzle => {
+    team = weave.team_of(nozzle)
+    can_rest = has_working_nozzle(ailing, team) or weave.first_row_of(team) >= roll.length
+    dead.has(nozzle) or (weak.has(nozzle) and can_rest)
+  })
 }
 
-fn has_healthy_nozzle(dead: NozzleSet, team: Team) -> Bool {
-  any seat in 0..weave.team_size { not dead.has(weave.member(team, seat)) }
+pub fn Plan.rests(self, nozzle: Nozzle) -> Bool { @idle.has(nozzle) and not @dead.has(nozzle) }
+
+fn turns_of(idle: NozzleSet, nozzle: Nozzle) -> Turns {
+  claim are_turns_of(result, idle, nozzle)
+  claim if idle.has(nozzle) { result == 0 }
+
+  if idle.has(nozzle) { return 0 }
+  masks.bitmask_x64(x => owner(idle, weave.team_of(nozzle), x) == nozzle)
 }
 
-fn healthy_members(dead: NozzleSet, team: Team) -> List<Nozzle> {
-  var healthy = List<Nozzle>()
+fn has_working_nozzle(idle: NozzleSet, team: Team) -> Bool {
+  any seat in 0..weave.team_size { not idle.has(weave.member(team, seat)) }
+}
+
+fn working_members(idle: NozzleSet, team: Team) -> List<Nozzle> {
+  var working = List<Nozzle>()
   for seat in 0..weave.team_size {
     nozzle = weave.member(team, seat)
-    if not dead.has(nozzle) { healthy.push(nozzle) }
+    if not idle.has(nozzle) { working.push(nozzle) }
   }
 
-  healthy
+  working
 }
 
-// The nozzle that prints the dot at x in a team's rows, or none if the whole team is dead.
-fn owner(dead: NozzleSet, team: Team, x: Size) -> Nozzle? {
-  claim if result is some(nozzle) { weave.team_of(nozzle) == team and not dead.has(nozzle) }
-  claim (result is not none) == has_healthy_nozzle(dead, team)
+// The nozzle that prints the dot at x in a team's rows, or none if the whole team is idle.
+fn owner(idle: NozzleSet, team: Team, x: Size) -> Nozzle? {
+  claim if result is some(nozzle) { weave.team_of(nozzle) == team and not idle.has(nozzle) }
+  claim (result is not none) == has_working_nozzle(idle, team)
 
   usual = weave.member(team, x % weave.team_size)
-  if not dead.has(usual) { return usual }
-  healthy = healthy_members(dead, team)
-  if healthy.is_empty() { return none }
-  healthy[x / weave.team_size % healthy.size]
+  if not idle.has(usual) { return usual }
+  working = working_members(idle, team)
+  if working.is_empty() { return none }
+  working[x / weave.team_size % working.size]
 }
 
 // Whether the plan has this nozzle print the dot at (x, row) in this pass.
@@ -102,12 +122,12 @@ pub spec fn Plan.assigns(self, pass: Size, nozzle: Nozzle, x: Size, row: Size) -
 proof fn Plan.early_row_is_printable(self, row: Size) {
   require row < min(@roll.length, weave.advance)
 
-  claim has_healthy_nozzle(@dead, weave.team_for_row(row))
+  claim has_working_nozzle(@idle, weave.team_for_row(row))
 }
 
 proof fn Plan.turn_is_owners(self, nozzle: Nozzle, x: Size) {
   claim head.has_turn(@turns[nozzle], x)
-    == (owner(@dead, weave.team_of(nozzle), x % period) == nozzle)
+    == (owner(@idle, weave.team_of(nozzle), x % period) == nozzle)
 }
 
 // No dot is left out: every position on the roll is given to a healthy nozzle, in a pass of the
@@ -126,7 +146,7 @@ pub proof fn every_dot_is_assigned(plan: Plan, x: Size, row: Size) {
 
   plan.early_row_is_printable(row % weave.advance)
 
-  if owner(plan.dead, weave.team_for_row(row), x % period) is some(nozzle) {
+  if owner(plan.idle, weave.team_for_row(row), x % period) is some(nozzle) {
     // The dot's owner is in the row's team, so there's a pass in which it's over the row.
     weave.team_crosses_its_row(plan.roll.length, row, nozzle)
     prove plan.assigns(weave.crossing_pass(row, nozzle), nozzle, x, row)

@@ -11,6 +11,7 @@ test "every row is crossed by its team, with one nozzle from each column" {
   for row, nozzles in crossers {
     first = team_for_row(row)
     expect nozzles == [first + 189, first + 126, first + 63, first]
+    expect first_row_of(first) == row % 63
     expect nozzles.map(nozzle => nozzle % 4).sorted() == [0, 1, 2, 3]
   }
 }

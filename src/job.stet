@@ -14,6 +14,7 @@ pub data Report {
   roll: Roll,
   strips: Strips? = none,
   passes: Int,
+  rested: NozzleSet = NozzleSet {},
   findings: Findings,
   mishaps: Mishaps,
 }
@@ -48,7 +49,7 @@ pub fn print_roll<E>(
 
   // The report tells what really landed.
   claim if succeeds {
-    any final_report(printer, _, _) returned report {
+    any final_report(printer, _, _, _) returned report {
       report == result
         and report.roll == plan.roll
         and printer.paper.design == design
@@ -72,7 +73,7 @@ pub fn print_roll<E>(
     unload(edit printer, edit inspection, take_band)
   }
 
-  final_report(printer, inspection, passes)
+  final_report(printer, inspection, passes, plan.rested())
 }
 
 fn unload<E>(edit printer: Simulator, edit inspection: Inspector, take_band: fn(Paper) fails E)
@@ -115,16 +116,22 @@ spec fn has_kept_up(inspection: Inspector, paper: Paper) -> Bool {
     and inspection.flaws.stray == paper.gone.stray
 }
 
-fn final_report(printer: Simulator, inspection: Inspector, passes: Int) -> Report {
+fn final_report(
+  printer: Simulator,
+  inspection: Inspector,
+  passes: Int,
+  rested: NozzleSet,
+) -> Report {
   proved require has_kept_up(inspection, printer.paper),
     printer.paper.first_row == printer.paper.roll.length
 
-  claim is_true_of(result, printer) and result.passes == passes
+  claim is_true_of(result, printer) and result.passes == passes and result.rested == rested
 
   roll = printer.paper.roll
   findings = inspection.findings()
   if findings.rows != roll.length { panic("the driver left paper under the head") }
-  Report { roll, strips: printer.paper.design.strips, passes, findings, mishaps: printer.mishaps }
+  strips = printer.paper.design.strips
+  Report { roll, strips, passes, rested, findings, mishaps: printer.mishaps }
 }
 
 pub fn Report.is_perfect(self) -> Bool {
@@ -144,7 +151,7 @@ pub fn Report.is_perfect(self) -> Bool {
   @findings.missing == 0 and @findings.stray == 0 and @mishaps == Mishaps {}
 }
 
-pub fn Report.text(self) -> Text {
+pub fn Report.text(self, shows_rested: Bool = false) -> Text {
   var text = "roll: {@roll.width.with_commas()} dots wide, {@roll.length.with_commas()} long\n"
   if @strips is some(strips) {
     (width, height) = (strips.wall.width, strips.wall.height)
@@ -152,8 +159,10 @@ pub fn Report.text(self) -> Text {
     text.add("strips: {strips.count.with_commas()}\n")
   }
 
+  text.add("passes: {@passes.with_commas()}\n")
+  if shows_rested { text.add("weak nozzles rested: {@rested.list().size}\n") }
+
   counts = [
-    ("passes", i128(@passes)),
     ("dots in the pattern", @findings.wanted),
     ("dots landed in place", @findings.wanted - @findings.missing),
     ("dots missing", @findings.missing),

@@ -29,6 +29,7 @@ data Options {
   overlap: Size?,             // the dots that a wall's neighbouring strips share, 0 by default
   gap: Size?,                 // the blank rows between a wall's strips, 150 by default
   dead: List<NozzleList>,     // the dead nozzles, from 0 to 251, as in 3,17,40-45
+  weak: List<NozzleList>,     // weak nozzles, which are rested if a sound teammate can cover
   clogged: List<NozzleList>,  // more dead nozzles, which the driver isn't told about
   out: cli.File?,             // save what landed as a PBM picture
 }
@@ -45,6 +46,7 @@ Options is cli.Cli {
   overlap as "--overlap DOTS",
   gap as "--gap ROWS",
   dead as "--dead LIST",
+  weak as "--weak LIST",
   clogged as "--clogged LIST"
 }
 
@@ -166,7 +168,7 @@ spec fn is_length_for(options: Options, length: Int) -> Bool {
 
 fn run(options: Options) -> job.Report fails Failure {
   // The job is planned for the roll that was asked for, and for just the nozzles in the lists.
-  claim before Plan.new(roll, dead) { is_asked_for(options, roll, dead) }
+  claim before Plan.new(roll, dead, _) { is_asked_for(options, roll, dead) }
   claim before job.print_roll(plan, _, clogged, _) {
     is_asked_for(options, plan.roll, plan.dead) and every nozzle: Nozzle {
       clogged.has(nozzle) == nozzle_list.is_listed_in(options.clogged, nozzle)
@@ -204,7 +206,7 @@ fn run(options: Options) -> job.Report fails Failure {
   strips = strips_for(options)
   design = Frozen.of(Design(read_design(options.pattern), options.drop, strips))
   roll = strips?.roll else Roll { width: options.width, length: options.length else default_length }
-  plan = Plan(roll, nozzle_list.union(options.dead)) catch e {
+  plan = Plan(roll, nozzle_list.union(options.dead), nozzle_list.union(options.weak)) catch e {
     fail Failure { problem: :refused, message: "the job is refused: {e}" }
   }
 
@@ -222,7 +224,7 @@ fn run(options: Options) -> job.Report fails Failure {
     fail Failure { problem: :lost_output, message: "the picture wasn't saved: {e}" }
   }
 
-  io.with_stdout(add => add(report.text())) catch e {
+  io.with_stdout(add => add(report.text(shows_rested: not options.weak.is_empty()))) catch e {
     fail Failure { problem: :lost_output, message: "the report is incomplete: {e}" }
   }
 

@@ -40,10 +40,11 @@ test "dead nozzles make no difference to what lands" with scenarios {
 }
 
 // The report of a perfect roll, after the lines that give its size.
-fn perfect_counts(passes: Str, dots: Str) -> Text {
+fn perfect_counts(passes: Str, dots: Str, rested: Int? = none) -> Text {
+  rested_line: Text = if rested is some(count) { "weak nozzles rested: {count}\n" } else { "" }
   """
     passes: {passes}
-    dots in the pattern: {dots}
+    {rested_line}dots in the pattern: {dots}
     dots landed in place: {dots}
     dots missing: 0
     stray dots: 0
@@ -167,6 +168,105 @@ test "a row with no healthy nozzle is refused, and repeated lists add up" with s
   })
 }
 
+test "weak nozzles are rested, and each that isn't dead is counted once" with scenarios {
+  with_tool(() => {
+    write_file("p.pbm", "P1\n3 2\n110\n100\n")
+    standard = "roll: 6,260 dots wide, 118,700 long\n"
+    expect run_command("p.pbm --weak 3,17,40-45")
+      == CommandResult { stdout: standard + perfect_counts("1,905", "371,590,350", rested: 8) }
+
+    short = "roll: 9 dots wide, 2 long\n"
+    expect run_command("p.pbm --width 9 --length 2 --weak 5-9 --weak 8,62 --dead 9,10")
+      == CommandResult { stdout: short + perfect_counts("20", "9", rested: 5) }
+    expect run_command("p.pbm --width 9 --length 2 --weak ''")
+      == CommandResult { stdout: short + perfect_counts("20", "9", rested: 0) }
+  })
+}
+
+test "a clogged nozzle that's being rested does no harm" with scenarios {
+  with_tool(() => {
+    write_file("p.pbm", "P1\n1 1\n1\n")
+    stdout = "roll: 64 dots wide, 200 long\n" + perfect_counts("24", "12,800", rested: 1)
+    expect run_command("p.pbm --width 64 --length 200 --weak 70 --clogged 70")
+      == CommandResult { stdout }
+  })
+}
+
+test "a clogged teammate loses the extra dots that it was given too" with scenarios {
+  with_tool(() => {
+    write_file("p.pbm", "P1\n1 1\n1\n")
+    stdout = """
+      roll: 64 dots wide, 41 long
+      passes: 21
+      weak nozzles rested: 1
+      dots in the pattern: 2,624
+      dots landed in place: 2,602
+      dots missing: 22
+      stray dots: 0
+      drops on top of another: 0
+      drops off the paper: 0
+      dead nozzle firings: 22
+      first flaw: row 40, x 0
+      result: spoiled
+
+      """
+    expect run_command("p.pbm --width 64 --length 41 --weak 70 --clogged 7")
+      == CommandResult { exit_code: 1, stdout }
+  })
+}
+
+test "a team with a dead, a weak and a clogged nozzle prints a wall" with scenarios {
+  with_tool(() => {
+    write_file("p.pbm", "P1\n5 3\n11101\n00100\n10000\n")
+    wall = "--width 100 --wall 250x60 --overlap 10 --gap 5 --drop 1"
+    stdout = """
+      roll: 100 dots wide, 190 long
+      wall: 250 dots wide, 60 high
+      strips: 3
+      passes: 23
+      weak nozzles rested: 1
+      dots in the pattern: 6,480
+      dots landed in place: 6,426
+      dots missing: 54
+      stray dots: 0
+      drops on top of another: 0
+      drops off the paper: 0
+      dead nozzle firings: 54
+      first flaw: row 40, x 2
+      result: spoiled
+
+      """
+    expect run_command(
+      "p.pbm {wall} --dead 196 --weak 7 --clogged 133{each("", " --out roll.pbm")}"
+    ) == CommandResult { exit_code: 1, stdout }
+  })
+}
+
+test "weak nozzles that a row can't do without print it, and aren't counted" with scenarios {
+  (length, nozzles, passes, rested) = each(
+    (41, "--weak 3,7,70,133,196", "21", 1),
+    (41, "--weak 3,7 --dead 70,133,196", "21", 1),
+    (40, "--weak 3,7 --dead 70,133,196", "21", 2),  // That team's first row is 40.
+    (63, "--weak 0-251", "21", 0),
+    (1, "--weak 0-251", "20", 248),
+  )
+
+  with_tool(() => {
+    write_file("p.pbm", "P1 1 1 1")
+    size = "roll: 8 dots wide, {length} long\n"
+    expect run_command("p.pbm --width 8 --length {length} {nozzles}")
+      == CommandResult { stdout: size + perfect_counts(passes, "{8 * length}", rested) }
+  })
+}
+
+test "a dead team is still refused, even if its nozzles are listed as weak" with scenarios {
+  with_tool(() => {
+    write_file("p.pbm", "P1\n3 2\n110\n100\n")
+    refused = run_command("p.pbm --dead 7,70,133,196 --weak {each("3", "7,70,133,196")}")
+    expect refused.exit_code == 4 and refused.stdout == "" and refused.stderr.contains("row 40")
+  })
+}
+
 test "bad input exits with 2, and says what's wrong" with scenarios {
   (arguments, message) = each(
     ("none.pbm", "\"none.pbm\": no such file or folder"),
@@ -189,6 +289,7 @@ test "bad input exits with 2, and says what's wrong" with scenarios {
     ("steps.pbm --wall 6261x36028797018963968", "--wall would need a roll of over 2^56 rows"),
     ("steps.pbm --out ./steps.pbm", "--out would overwrite the pattern"),
     ("steps.pbm --dead 252", "must list nozzles from 0 to 251"),
+    ("steps.pbm --weak 250-252", "--weak must list nozzles from 0 to 251"),
   )
 
   with_tool(() => {
@@ -252,6 +353,7 @@ test "a pattern that keeps changing is given up on at the third read"
 test "the picture shows what landed, and not what should have" with scenarios {
   (fault, first_row) = each(
     ("--dead 62", [u8(0b1101_1011), 0b0100_0000]),
+    ("--weak 62 --clogged 62", [u8(0b1101_1011), 0b0100_0000]),
     ("--clogged 62", [u8(0b0101_0011), 0b0100_0000]),
   )
 

@@ -80,6 +80,8 @@ fn idle_nozzles(roll: Roll, dead: NozzleSet, weak: NozzleSet) -> NozzleSet {
 
 pub fn Plan.rests(self, nozzle: Nozzle) -> Bool { @idle.has(nozzle) and not @dead.has(nozzle) }
 
+pub fn Plan.rested(self) -> NozzleSet { NozzleSet.where_true(nozzle => @rests(nozzle)) }
+
 fn turns_of(idle: NozzleSet, nozzle: Nozzle) -> Turns {
   claim are_turns_of(result, idle, nozzle)
   claim if idle.has(nozzle) { result == 0 }

@@ -4,9 +4,7 @@ fn plan_for(length: head.Length, dead: [Int], weak: [Int] = []) -> Plan {
   Plan(Roll { width: 100, length }, model.set_of(dead), model.set_of(weak))
 }
 
-fn rested_by(plan: Plan) -> List<Nozzle> {
-  NozzleSet.where_true(nozzle => plan.rests(nozzle)).list()
-}
+fn rested_by(plan: Plan) -> List<Nozzle> { plan.rested().list() }
 
 // How many dots in 64 each nozzle of team 7 prints.
 fn loads(dead: [Int], weak: [Int] = []) -> List<Int> {

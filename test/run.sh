@@ -54,3 +54,4 @@ test -z "$(ls -A stopped)" || { echo "Ctrl-C left $(ls -A stopped)"; exit 1; }
 
 expect_exit 0 "$PROGRAM" --help
 expect_text out usage
+expect_text out '--weak LIST'

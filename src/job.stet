@@ -30,6 +30,10 @@ pub fn print_roll<E>(
   // A dead nozzle is never fired, in any pass.
   claim before Printer.sweep(orders) { driver.spares(orders, plan.dead) }
 
+  // Nor is one that the report counts as rested.
+  claim before Printer.sweep(orders) { driver.spares(orders, plan.rested()) }
+  claim if succeeds { result.rested == plan.rested() }
+
   // The printer gets each of the job's passes, in order, with the paper in place for it.
   claim before Simulator.sweep(printer, orders) {
     pass = Simulator.sweep.calls.size

@@ -152,9 +152,10 @@ spec fn are_strips_for(options: Options, chosen: Strips?) -> Bool {
     and strips.gap == (options.gap else 150)
 }
 
-spec fn is_asked_for(options: Options, roll: Roll, dead: NozzleSet) -> Bool {
+spec fn is_asked_for(options: Options, roll: Roll, dead: NozzleSet, weak: NozzleSet) -> Bool {
   roll.width == options.width and is_length_for(options, roll.length) and every nozzle: Nozzle {
     dead.has(nozzle) == nozzle_list.is_listed_in(options.dead, nozzle)
+      and weak.has(nozzle) == nozzle_list.is_listed_in(options.weak, nozzle)
   }
 }
 
@@ -168,9 +169,9 @@ spec fn is_length_for(options: Options, length: Int) -> Bool {
 
 fn run(options: Options) -> job.Report fails Failure {
   // The job is planned for the roll that was asked for, and for just the nozzles in the lists.
-  claim before Plan.new(roll, dead, _) { is_asked_for(options, roll, dead) }
+  claim before Plan.new(roll, dead, weak) { is_asked_for(options, roll, dead, weak) }
   claim before job.print_roll(plan, _, clogged, _) {
-    is_asked_for(options, plan.roll, plan.dead) and every nozzle: Nozzle {
+    is_asked_for(options, plan.roll, plan.dead, plan.weak) and every nozzle: Nozzle {
       clogged.has(nozzle) == nozzle_list.is_listed_in(options.clogged, nozzle)
     }
   }

@@ -24,6 +24,18 @@ pub type Plan {
   claim every nozzle: Nozzle {
     if @dead.has(nozzle) or @idle.has(nozzle) { @turns[nozzle] == 0 }
   }
+  claim every nozzle: Nozzle {
+    @idle.has(nozzle) == (@dead.has(nozzle) or is_to_rest(@roll, @dead, @weak, nozzle))
+  }
+
+spec fn is_to_rest(roll: Roll, dead: NozzleSet, weak: NozzleSet, nozzle: Nozzle) -> Bool {
+  team = weave.team_of(nozzle)
+  has_cover = any seat in 0..weave.team_size {
+    not dead.has(weave.member(team, seat)) and not weak.has(weave.member(team, seat))
+  }
+
+  weak.has(nozzle) and (has_cover or weave.first_row_of(team) >= roll.length)
+}
 
 spec fn are_turns_of(turns: Turns, idle: NozzleSet, nozzle: Nozzle) -> Bool {
   every x in 0..period {
@@ -61,6 +73,12 @@ pub fn Plan.new(roll: Roll, dead: NozzleSet, weak: NozzleSet = NozzleSet {}) -> 
   }
 
   idle = idle_nozzles(roll, dead, weak)
+  prove every row in 0..min(roll.length, weave.advance) {
+    has_working_nozzle(idle, weave.team_for_row(row))
+  } by {
+    resting_leaves_a_worker(roll, dead, weak, idle, row)
+  }
+
   var turns = [u64(0); head.nozzle_count]
   for nozzle in 0..head.nozzle_count { turns[nozzle] = turns_of(idle, nozzle) }
 
@@ -70,6 +88,10 @@ pub fn Plan.new(roll: Roll, dead: NozzleSet, weak: NozzleSet = NozzleSet {}) -> 
 // Every dot has to land, so a team with only weak and dead nozzles keeps its weak ones at work,
 // unless the roll ends before that team's first row.
 fn idle_nozzles(roll: Roll, dead: NozzleSet, weak: NozzleSet) -> NozzleSet {
+  claim every nozzle: Nozzle {
+    result.has(nozzle) == (dead.has(nozzle) or is_to_rest(roll, dead, weak, nozzle))
+  }
+
   ailing = NozzleSet.where_true(nozzle => dead.has(nozzle) or weak.has(nozzle))
   NozzleSet.where_true(nozzle => {
     team = weave.team_of(nozzle)
@@ -80,7 +102,13 @@ fn idle_nozzles(roll: Roll, dead: NozzleSet, weak: NozzleSet) -> NozzleSet {
 
 pub fn Plan.rests(self, nozzle: Nozzle) -> Bool { @idle.has(nozzle) and not @dead.has(nozzle) }
 
-pub fn Plan.rested(self) -> NozzleSet { NozzleSet.where_true(nozzle => @rests(nozzle)) }
+pub fn Plan.rested(self) -> NozzleSet {
+  claim every nozzle: Nozzle {
+    result.has(nozzle) == (not @dead.has(nozzle) and is_to_rest(@roll, @dead, @weak, nozzle))
+  }
+
+  NozzleSet.where_true(nozzle => @rests(nozzle))
+}
 
 fn turns_of(idle: NozzleSet, nozzle: Nozzle) -> Turns {
   claim are_turns_of(result, idle, nozzle)
@@ -119,6 +147,33 @@ fn owner(idle: NozzleSet, team: Team, x: Size) -> Nozzle? {
 // Whether the plan has this nozzle print the dot at (x, row) in this pass.
 pub spec fn Plan.assigns(self, pass: Size, nozzle: Nozzle, x: Size, row: Size) -> Bool {
   weave.row_under(pass, nozzle) == row and head.has_turn(@turns[nozzle], x)
+}
+
+proof fn resting_leaves_a_worker(
+  roll: Roll,
+  dead: NozzleSet,
+  weak: NozzleSet,
+  idle: NozzleSet,
+  row: Size,
+) {
+  require row < roll.length, has_working_nozzle(dead, weave.team_for_row(row))
+  require every nozzle: Nozzle {
+    idle.has(nozzle) == (dead.has(nozzle) or is_to_rest(roll, dead, weak, nozzle))
+  }
+
+  claim has_working_nozzle(idle, weave.team_for_row(row))
+
+  team = weave.team_for_row(row)
+  prove weave.first_row_of(team) < roll.length
+  prove every seat in 0..weave.team_size { weave.team_of(weave.member(team, seat)) == team }
+}
+
+proof fn same_idlers_give_same_owner(idle: NozzleSet, other: NozzleSet, team: Team, x: Size) {
+  require every nozzle: Nozzle { idle.has(nozzle) == other.has(nozzle) }
+
+  claim owner(idle, team, x) == owner(other, team, x)
+
+  prove working_members(idle, team) == working_members(other, team)
 }
 
 proof fn Plan.early_row_is_printable(self, row: Size) {
@@ -174,4 +229,37 @@ pub proof fn no_dot_is_assigned_twice(
   weave.only_its_team_crosses_a_row(row, other_pass, other_nozzle)
   plan.turn_is_owners(nozzle, x)
   plan.turn_is_owners(other_nozzle, x)
+}
+
+// A weak nozzle is never given a dot of a row that a sound nozzle crosses.
+pub proof fn weak_nozzle_is_a_last_resort(
+  plan: Plan,
+  x: Size,
+  row: Size,
+  pass: Size,
+  nozzle: Nozzle,
+  other_pass: Size,
+  other_nozzle: Nozzle,
+) {
+  require plan.weak.has(nozzle), plan.assigns(pass, nozzle, x, row)
+  require weave.row_under(other_pass, other_nozzle) == row
+
+  claim plan.weak.has(other_nozzle) or plan.dead.has(other_nozzle)
+
+  weave.only_its_team_crosses_a_row(row, pass, nozzle)
+  weave.only_its_team_crosses_a_row(row, other_pass, other_nozzle)
+  prove other_nozzle == weave.member(weave.team_of(nozzle), other_nozzle / weave.advance)
+}
+
+// Every nozzle has just the turns that it would have if the rested ones were dead.
+pub proof fn rested_are_covered_like_dead(plan: Plan, other: Plan, nozzle: Nozzle, x: Size) {
+  require every mate: Nozzle {
+    other.dead.has(mate) == (plan.dead.has(mate) or plan.rests(mate)) and not other.weak.has(mate)
+  }
+
+  claim head.has_turn(plan.turns[nozzle], x) == head.has_turn(other.turns[nozzle], x)
+
+  plan.turn_is_owners(nozzle, x)
+  other.turn_is_owners(nozzle, x)
+  same_idlers_give_same_owner(plan.idle, other.idle, weave.team_of(nozzle), x % period)
 }

@@ -22,7 +22,14 @@ pub fn member(team: Team, seat: Seat) -> Nozzle { team + seat * advance }
 
 pub fn team_for_row(row: Size) -> Team { (row + head.span) % advance * pitch_inverse % advance }
 
-pub fn first_row_of(team: Team) -> Size { row_under(0, member(team, 0)).floor_mod(advance) }
+pub fn first_row_of(team: Team) -> Size {
+  claim result < advance and team_for_row(result) == team
+  claim every row: Size {
+    if team_for_row(row) == team { result <= row }
+  }
+
+  row_under(0, member(team, 0)).floor_mod(advance)
+}
 
 // The row that a nozzle is over in a pass. The head hangs over the roll's ends in the first and
 // last passes, so it may not be on the paper. In pass 0, the last nozzle is over row 0.

@@ -246,9 +246,9 @@ pub proof fn weak_nozzle_is_a_last_resort(
 
   claim plan.weak.has(other_nozzle) or plan.dead.has(other_nozzle)
 
+  // The two are teammates, so the weak one would be resting if the other were sound.
   weave.only_its_team_crosses_a_row(row, pass, nozzle)
   weave.only_its_team_crosses_a_row(row, other_pass, other_nozzle)
-  prove other_nozzle == weave.member(weave.team_of(nozzle), other_nozzle / weave.advance)
 }
 
 // Every nozzle has just the turns that it would have if the rested ones were dead.
@@ -259,7 +259,5 @@ pub proof fn rested_are_covered_like_dead(plan: Plan, other: Plan, nozzle: Nozzl
 
   claim head.has_turn(plan.turns[nozzle], x) == head.has_turn(other.turns[nozzle], x)
 
-  plan.turn_is_owners(nozzle, x)
-  other.turn_is_owners(nozzle, x)
   same_idlers_give_same_owner(plan.idle, other.idle, weave.team_of(nozzle), x % period)
 }

@@ -24,8 +24,8 @@ def run(pattern, *options):
     ).stdout
 
 
-def check(pattern, rows, width, length, dead):
-    report = run(pattern, f"--width={width}", f"--length={length}", f"--dead={dead}")
+def check(pattern, rows, width, length, dead, *options):
+    report = run(pattern, f"--width={width}", f"--length={length}", f"--dead={dead}", *options)
     tiled = [(row * (width // len(row) + 1))[:width] for row in rows]
     expected = [packed(row) for row in tiled]
     with open("roll.pbm", "rb") as picture:
@@ -80,14 +80,18 @@ def check_wall(pattern, rows, drop, overlap):
     assert report.endswith("result: perfect\n"), report
 
 
-def check_sample(name, width, length, dead):
+def check_sample(name, width, length, dead, *options):
     path = PATTERNS / f"{name}.pbm"
-    check(path, path.read_text().splitlines()[3:], width, length, dead)
+    check(path, path.read_text().splitlines()[3:], width, length, dead, *options)
 
 
 check_sample("ogee", 6260, 118_700, "3,17,40-45")  # A standard roll.
 check_sample("fans", 65_536, 5000, "0-188")  # The widest, with one nozzle left in each team.
 check_sample("trellis", 3, 1_000_000, "")  # A long ribbon.
+
+# Twelve teams have to keep their weak nozzles at work. The other weak ones are clogged, so a single
+# drop that was asked of them would be missing.
+check_sample("ogee", 6260, 118_700, "3,17", "--weak=0-200", "--clogged=12-62,75-125,138-188")
 
 # A mural whose one repeat is wider than the roll, printed by a single column of nozzles.
 rng = random.Random(1)

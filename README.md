@@ -25,6 +25,14 @@ The second job here is refused, since those four nozzles are the only ones that 
     tmp/wallpaper patterns/fans.pbm --width 800 --length 600 --clogged 17,80,143 --out tmp/roll.pbm
     tmp/wallpaper patterns/trellis.pbm --dead 7,70,133,196
 
+To rest nozzles that are going weak, list them with `--weak`. Their teammates print their share, and
+the report gains a line after `passes`, which here is `weak nozzles rested: 8`.
+
+    tmp/wallpaper patterns/ogee.pbm --weak 3,17,40-45
+
+If the four nozzles that cross one of the roll's rows are all weak or dead, nobody can take over. Those
+weak ones then keep working, so that the roll is still whole, and they aren't counted as rested.
+
 To paper a wall, give its size in dots. This prints one roll of eight strips for 4 m by 2.4 m, with
 blank gaps to cut along. They hang from left to right, sharing 1 cm at each seam, and every repeat is
 65 rows lower than the one to its left. The report also gives the wall's size and the number of strips.
@@ -41,6 +49,7 @@ blank gaps to cut along. They hang from left to right, sharing 1 cm at each seam
 | `--overlap DOTS` | What a wall's neighbouring strips share, from 0 (the default) to the width less 1. |
 | `--gap ROWS` | The blank paper between a wall's strips, from 0 to 2^56. The default is 150. |
 | `--dead LIST` | The dead nozzles, from 0 to 251. |
+| `--weak LIST` | The nozzles to rest, where a teammate can cover. One that's also in `--dead` is just dead. |
 | `--clogged LIST` | More dead nozzles, which the driver isn't told about. |
 | `--out FILE` | Saves what landed as a PBM picture. |
 
@@ -53,8 +62,8 @@ output couldn't be written, and 4 if the job is refused.
 - **Weave** (src/weave.stet). The paper advances 63 rows after each pass, so four nozzles cross each
   row, one from each column. Passes go both ways, and each column waits until it's where the leading
   one was.
-- **Dead nozzles** (src/plan.stet). A row's four nozzles take turns along it, and a dead one's turns
-  are dealt out to the healthy ones.
+- **Dead and weak nozzles** (src/plan.stet). A row's four nozzles take turns along it, and a dead or
+  rested one's turns are dealt out to those that are still working.
 - **Design** (src/design.stet). What belongs on each row comes from the pattern and its drop
   (src/tiling.stet), and from where a wall's strips lie (src/wall.stet). It's worked out when needed.
 - **Firing format** (src/device.stet). The printer has the design in its memory. A pass says which
@@ -90,12 +99,17 @@ of its rows.
 | A wall 1,000 times as wide | 1.3 trillion | 1.1 s | 2.1 MB |
 
 ## What's checked
-**Proved,** for every roll, wall, pattern, drop and set of dead nozzles. The longer proofs are in
-src/proofs/.
+**Proved,** for every roll, wall, pattern, drop and set of dead and weak nozzles. The longer proofs
+are in src/proofs/.
 - **Dead nozzles.** The plan's dead nozzles are just those in any `--dead` list, and no pass lets one
   of them fire.
+- **Weak nozzles.** The rested nozzles are just those in a `--weak` list that aren't dead, and that
+  either miss the roll or have a teammate that's neither dead nor weak. The report is given that same
+  set, and no pass lets one of them fire. Every nozzle has just the turns that it would have if the
+  rested ones were dead.
 - **Refusals.** A job with a row that no healthy nozzle crosses is never accepted. A job is only
   refused for its dead nozzles if the roll has such a row, and by then nothing is printed or saved.
+  A weak nozzle counts as healthy here.
 - **Every dot lands once.** The printer is sent each of the job's passes, in order, with the paper fed
   to match. Those passes give every position on the roll, including its two ends, to exactly one
   nozzle in exactly one pass. That nozzle plays the row that it's over, and is over each dot as it
@@ -134,7 +148,10 @@ src/proofs/.
   but no claim joins the three.
 - Reading patterns, even one that's being rewritten, and reading options and nozzle lists. That
   includes which options may go together.
-- The report's text, the place of the first flaw, and the exit codes other than 0.
+- That the working nozzles of a team have shares within one dot in 64 of each other. A test tries
+  every mix of dead, weak and sound in one team.
+- The report's text, which includes counting the set of rested nozzles, the place of the first flaw,
+  and the exit codes other than 0.
 - That the picture's header and every band reach the file, that it's saved whole or not at all, and
   that Ctrl-C leaves no draft behind.
 - That a whole job's memory stays flat. Tests print millions of rows, and walls of over 150,000

@@ -99,65 +99,69 @@ of its rows.
 | A wall 1,000 times as wide | 1.3 trillion | 1.1 s | 2.1 MB |
 
 ## What's checked
-**Proved,** for every roll, wall, pattern, drop and set of dead and weak nozzles. The longer proofs
-are in src/proofs/.
-- **Dead nozzles.** The plan's dead nozzles are just those in any `--dead` list, and no pass lets one
-  of them fire.
-- **Weak nozzles.** The rested nozzles are just those in a `--weak` list that aren't dead, and that
-  either miss the roll or have a teammate that's neither dead nor weak. The report is given that same
-  set, and no pass lets one of them fire. Every nozzle has just the turns that it would have if the
-  rested ones were dead.
-- **Refusals.** A job with a row that no healthy nozzle crosses is never accepted. A job is only
-  refused for its dead nozzles if the roll has such a row, and by then nothing is printed or saved.
-  A weak nozzle counts as healthy here.
-- **Every dot lands once.** The printer is sent each of the job's passes, in order, with the paper fed
-  to match. Those passes give every position on the roll, including its two ends, to exactly one
-  nozzle in exactly one pass. That nozzle plays the row that it's over, and is over each dot as it
-  plays it. A nozzle that's off the end of the roll never fires.
-- **The simulator.** Whatever a sweep's orders, it adds just the ink that following each drop would
-  (src/jet.stet), and counts every doubled, spilled and misfired drop.
-- **Tiling.** A tiled row has the pattern's dots, repeated with the drop that was asked for, and no
-  others. The printer and the inspector share that code, and whole rows aren't drawn to be compared,
-  so it's these proofs and not each run that vouch for them.
-- **Walls.** The strips are as few as cover the wall, and the roll is just as long as they and their
-  gaps need. What belongs on a strip is the one unbroken design at the place where it hangs, so
-  neighbours match at every seam. Nothing belongs in a gap or past the wall's edge. Those are the dots
-  that the printer plays, and that the report counts against.
+**Proved,** for every roll, wall, pattern, drop and set of dead, weak and clogged nozzles. The longer
+proofs are in src/proofs/. A *team* is the four nozzles that cross the same rows, and a *healthy* nozzle
+is any that isn't in `--dead`, even a weak one.
+- **Dead nozzles.** The driver takes as dead just the nozzles in the `--dead` lists, and never fires
+  one.
+- **Weak nozzles.** A weak nozzle that isn't dead is rested just when it has a teammate that's neither
+  dead nor weak, or never crosses the roll. No other nozzle is rested. A rested nozzle never fires, and
+  its work is shared out exactly as if it were dead. The report is given that same set of nozzles.
+- **Refusals.** A job with a row that no healthy nozzle crosses is never accepted. Dead nozzles get a
+  job refused for no other reason, and a refused job prints and saves nothing.
+- **Every dot is fired once, in its place.** The printer gets every pass, in order, with the paper fed
+  to match. Each dot of the roll, even at its two ends, goes to one nozzle in one pass, which fires when
+  it's right over that dot. A nozzle that's off the end of the roll never fires.
+- **The simulator.** Whatever a pass tells it to fire, it adds just the ink that following each drop
+  would (src/jet.stet). It counts every drop that lands on another, misses the paper, or is asked of a
+  dead or clogged nozzle.
+- **The design.** Each row has the pattern's dots, repeated with the drop that was asked for, and no
+  others. The printer and the inspector get their rows from the same code, so it's this proof that
+  vouches for them, and not a run's `result: perfect`.
+- **Walls.** There are as few strips as cover the wall, and the roll is just as long as they and their
+  gaps need. Each strip has the part of the one unbroken design where it hangs, so neighbours match at
+  every seam. The design has no dots in a gap or past the wall's edge.
 - **The report's counts.** Dots in the pattern, missing dots and stray dots are what a count of every
-  position on the whole roll gives. That includes the rows and bands that the inspector skips as
-  whole. A roll is perfect just when all five counts of faults are 0, and no other job exits with 0.
-- **The picture.** When a band of 1,260 rows is drawn, each row is drawn once, in order, with just the
-  ink that's on it. A draft of the picture is synced after its last write, and only then takes the
-  file's place.
-- **Rows held.** At most 2,515 rows are ever held dot by dot, each no wider than the padded roll.
-  Saving holds at most one 128 KB block.
+  position on the roll would give. A roll is perfect just when it has no missing or stray dots, no drops
+  on top of another or off the paper, and no dead nozzle firings. A job that has started only exits with
+  0 if its roll is perfect.
+- **The picture.** It's drawn in bands of 1,260 rows. In a band, each row is drawn once, in order, with
+  just the ink that's on it. It's saved to a hidden draft, and the save's last step only puts that in
+  the file's place once it's synced to the disk, and writes nothing after the sync.
+- **Memory for saving.** Between writes, at most one block of the picture is kept waiting. A block is
+  set to 128 KB.
 
 **Where the proofs stop:**
 - They start from the pattern and the options as they were read, and end at the report's numbers and
-  the rows that are drawn for the picture.
+  the rows that are drawn for the picture. A pattern that's overwritten in place while it's read can be
+  read as a mix of old and new, and still print as perfect (REVIEWS.md).
 - If `--out` is a link or is under /dev, Stet's library saves it. What's said here of drafts and blocks
   doesn't cover that.
-- They're about calls that return, so they don't rule out a panic or say how long a job takes.
-- They take as given the head's measurements and motion in src/head.stet, and the order of the bits
-  in a row, a set of nozzles and a nozzle's turns.
+- They don't rule out a panic, or say how long a job takes.
+- They take as given the head's measurements and motion in src/head.stet, and the order in which dots
+  and nozzles are stored as bits.
 
 **Only tested:**
 - Those measurements and that order. Tests follow each drop on a slow, plain printer that has its
   own, and a script compares full-size rolls and walls byte for byte with its own tiling.
 - That a job with no clogs ends as perfect. The driver, the simulator and the counts are each proved,
   but no claim joins the three.
-- Reading patterns, even one that's being rewritten, and reading options and nozzle lists. That
-  includes which options may go together.
-- That the working nozzles of a team have shares within one dot in 64 of each other. A test tries
-  every mix of dead, weak and sound in one team.
-- The report's text, which includes counting the set of rested nozzles, the place of the first flaw,
-  and the exit codes other than 0.
-- That the picture's header and every band reach the file, that it's saved whole or not at all, and
-  that Ctrl-C leaves no draft behind.
+- Reading patterns, options and nozzle lists. That includes which options may go together, and that a
+  good job isn't turned away as bad input.
+- That teammates share the work evenly, to within one position in every 64 along a row. A test tries
+  every mix of dead and weak nozzles in one team that can still print.
+- The report's text. That includes the number of rested nozzles, the dots landed in place, the place of
+  the first flaw and the `result` line.
+- That a perfect roll exits with 0, and which code each failure has.
+- That the picture's header and every band reach the file, and that it's saved whole or not at all.
+- That Ctrl-C leaves no draft behind. Late in a very large wall's save, it can leave one (REVIEWS.md).
 - That a whole job's memory stays flat. Tests print millions of rows, and walls of over 150,000
   strips, under a limit of 512 KB, with and without clogs. That leaves out reading the pattern and
   writing the file.
 - Speed. The script only fails if a roll or a wall takes 30 seconds.
 
-**Checked on every run:** that the carriage goes each way in turn, and that a draft of the picture has
-the size that its header gives. The program panics if not.
+**Checked on every run,** with a panic if it isn't so:
+- The carriage goes each way in turn.
+- Ink only lands on the 2,515 rows of paper near the head. With that check, it's proved that no more
+  rows than those are held dot by dot.
+- A draft of the picture has the size that its header gives.

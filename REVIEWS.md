@@ -67,3 +67,75 @@ cleaned up at once, and a plain roll of 5.4 GB and the 4 m wall left no draft.
   then 16 bytes of 0x20 is meant as a stripe of 16 dots. At `--width 8 --length 16` it prints 46, as
   perfect. The format does put the rows right after the first blank, and the real rows pass as the
   trailing blanks that NOTES.md allows. Should a P4 file with spare bytes always be refused?
+
+## 2027-01-06, second review, at b3ca3f2
+Two more bugs, both in stopping a save. None in what's printed or reported. The code hasn't changed
+since the review above, so its bugs are still open.
+
+### Tried
+- About 6,000 large jobs against a separate Python model, comparing exit codes, dot counts and whole
+  pictures. They had patterns up to 70,001 wide, P1 comments of up to 300 KB, pipes fed in odd pieces,
+  drops up to 2^56, rolls up to 65,536 wide, and dead, weak and clogged nozzles. Every one matched.
+- Pictures that end on a block of 128 KB or on 64 MB, or a byte either side, and a picture printed again
+  as a pattern.
+- Signals at random moments in 4,000 small saves and 180 large ones. Sixteen saves to one name at once.
+  The draft or its folder removed or moved during a save, and failed writes, syncs and renames.
+- `--out` through chains of links, hard links and file descriptors, and with very long or non-UTF-8
+  names. Closed and full standard output, and odd spellings of numbers.
+- Memory and time with patterns of 167 MB, 400 million dots wide and 30 million rows high.
+
+### Bug 3: Ctrl-C in the later part of an ordinary save still replaces the old picture
+**Input.** This saves ten standard rolls over an old file, and interrupts once the draft is full size:
+
+    import glob, os, signal, subprocess, time
+    open('o.pbm', 'w').write('old')
+    job = subprocess.Popen('tmp/main patterns/ogee.pbm --length 1187000 --out o.pbm'.split())
+    while not any(os.path.getsize(f) == 929_421_016 for f in glob.glob('.o.pbm.*')): time.sleep(0.002)
+    time.sleep(0.1)
+    job.send_signal(signal.SIGINT)
+    print(os.path.getsize('o.pbm'), job.wait(), os.path.getsize('o.pbm'))
+
+**Right answer.** `3 -2 3`. NOTES.md says that Ctrl-C, SIGTERM or SIGHUP during a save removes the draft,
+so the old picture should stay. It does when `--out` is a link to the same file.
+
+**What it did.** `3 -2 929421016`, in 10 of 10 runs. The old file was still there after the signal, and
+was replaced about half a second later (1.2 s for a 2.3 GB picture). The job printed `result: perfect`
+and then ended by the signal, just as one does that kept the old picture. The new picture is whole, but
+someone who hits Ctrl-C on seeing that they gave the wrong `--out` loses that file.
+
+It isn't a narrow window. These are the three signals sent at random moments, counting only runs in
+which the old file was still there once the signal had been sent:
+
+| Job | Old file lost | The same, through a link |
+|-|-:|-:|
+| `--length 1187000` | 26 of 45 | 0 of 45 |
+| `--wall 47244x28350 --drop 65` | 12 of 43 | 0 of 40 |
+
+### Bug 4: the draft of a killed save that overlapped another isn't removed by later saves
+**Input.** This writes a few GB:
+
+    for i in 1 2; do
+      timeout -s KILL 1 tmp/main patterns/ogee.pbm --length 100000000 --out o.pbm &
+    done; wait
+    tmp/main patterns/ogee.pbm --length 10 --out o.pbm
+
+**Right answer.** Only `o.pbm` is left. NOTES.md says that after SIGKILL a draft "stays until that name
+is next saved".
+
+**What it did.** It removed one draft, and left 2 GB in `.o.pbm.<hex>-2.saving~`, which a further save
+didn't remove either. Twelve killed saves left eleven drafts. It's the same through a link. A killed
+save that ran alone was cleaned up.
+
+### For the owner to decide
+- **A repeated `--wall` or `--out` silently takes the last.** `--wall 100x20 --wall 200x20` prints only
+  the second wall, though repeated nozzle lists add up. The earlier value isn't even checked, so
+  `--wall junk --wall 10x2` prints, where NOTES.md has a malformed value exit with 2. Should a repeat
+  be refused?
+- **"The picture wasn't saved" can be said after the old one has been replaced.** With a disk error
+  injected into the folder's sync, it exits with 3 and says that, but the new picture is in place.
+  Should the message say so?
+- **A pattern that's piped in can be overwritten.** `cat p.pbm | tmp/main /dev/stdin --out p.pbm`
+  replaces it and exits with 0. The program can't know where a pipe's bytes came from, and
+  `< p.pbm` is refused. Should NOTES.md mention it?
+- **Two exit codes aren't in README.md.** A pattern file that's larger than memory (a sparse one of
+  100 GB) ends with a stack trace and 102, and `--help` to a full disk exits with 101, not 3.

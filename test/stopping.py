@@ -1,0 +1,67 @@
+#!/usr/bin/env python3
+# Stops real saves by the built program, $PROGRAM, with signals. It runs in an empty folder.
+import os
+import signal
+import subprocess
+import time
+from pathlib import Path
+
+OGEE = Path(__file__).resolve().parent.parent / "patterns" / "ogee.pbm"
+PICTURE = Path("saves/roll.pbm")
+OLD = b"an older picture"
+
+
+def start(pattern, options):
+    PICTURE.parent.mkdir(exist_ok=True)
+    PICTURE.write_bytes(OLD)
+    return subprocess.Popen(
+        [os.environ["PROGRAM"], pattern, *options.split(), f"--out={PICTURE}"],
+        stdout=subprocess.PIPE, stderr=subprocess.PIPE, text=True,
+        preexec_fn=heed_signals,
+    )
+
+
+def heed_signals():
+    """A job would go on ignoring any signal that this script was started to ignore."""
+    for kind in signal.SIGINT, signal.SIGTERM, signal.SIGHUP:
+        signal.signal(kind, signal.SIG_DFL)
+
+
+def draft_size():
+    try:
+        return sum(draft.stat().st_size for draft in PICTURE.parent.glob(".*"))
+    except FileNotFoundError:
+        return 0
+
+
+def wait_until(job, is_ready):
+    while not is_ready():
+        assert job.poll() is None, f"{job.args} ended too soon: {job.communicate()}"
+        time.sleep(0.001)
+
+
+def bytes_written(job):
+    return int(Path(f"/proc/{job.pid}/io").read_text().split("wchar:")[1].split()[0])
+
+
+def stop(job, kind):
+    """Returns False if the picture had been replaced already. The job is held still to tell."""
+    os.kill(job.pid, signal.SIGSTOP)
+    os.waitid(os.P_PID, job.pid, os.WSTOPPED | os.WEXITED | os.WNOWAIT)
+    is_in_time = PICTURE.stat().st_size == len(OLD)
+    os.kill(job.pid, kind)
+    os.kill(job.pid, signal.SIGCONT)
+    report, errors = job.communicate()
+    assert os.listdir(PICTURE.parent) == [PICTURE.name], f"{job.args} left a draft"
+    if is_in_time:
+        assert PICTURE.stat().st_size == len(OLD), f"{job.args} replaced the old picture"
+        assert (job.returncode, report) == (-kind, ""), (job.args, job.returncode, report)
+        assert errors == f'wallpaper: the picture wasn\'t saved: "{PICTURE}": it was stopped\n', errors
+    return is_in_time
+
+
+# Every byte has been written, and the job is waiting for the disk.
+for kind in signal.SIGINT, signal.SIGTERM, signal.SIGHUP:
+    job = start(OGEE, "--length 237400")
+    wait_until(job, lambda: bytes_written(job) >= 783 * 237_400 or PICTURE.stat().st_size > len(OLD))
+    stop(job, kind)

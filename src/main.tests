@@ -1,10 +1,12 @@
 // These tests run the real main on a simulated machine.
+import file_details
+import io
 import sim
 import system { Disk, FakeDisk }
 import unix
 import server/scenarios {
-  CommandResult, check_all_or_nothing, main_host, read_file_bytes, run_command, start_command,
-  write_file,
+  CommandResult, check_all_or_nothing, main_host, read_file_bytes, remove_file, run_command,
+  start_command, write_file,
 }
 
 fn with_tool(scene: fn()) {
@@ -401,29 +403,66 @@ test "so is a picture of several blocks" with scenarios {
 
 fn all_files() -> Map<Text, List<u8>> { main_host().edit_disk(disk => copy disk.files) }
 
-test "a job that's told to stop leaves the old picture or the new one, and no more" with scenarios {
-  signal = each(unix.SignalKind.int, :term, :hup)
-  command = "steps.pbm --width 800 --length 3000 --out roll.pbm"
-  with_tool(() => {
-    _ = run_command(command)
-    finished = all_files()
-    var operation = 1
-    loop {
-      write_file("roll.pbm", "an older picture")
-      untouched = all_files()
-      process = start_command(command)
-      (exit_code, sent) = sim.pause_at_file_operation(
-        operation,
-        1m,
-        () => process.wait_for_exit(1m),
-        _ => process.signal(signal),
-      )
+fn link_to_roll() {
+  main_host().edit_disk(disk => {
+    with Fs, Disk, FileInfo, FileControl = edit disk {
+      file_details.make_symlink("roll.pbm", "link") catch e { panic("{e}") }
+    }
+  })
+}
 
-      expect all_files().keys().sorted() == finished.keys().sorted()
-      expect all_files() == finished or (all_files() == untouched and exit_code != 0)
-      if sent is none { break }
+// Sends a signal just before the job's nth file operation. It returns how the job ended, and the
+// picture that was there when the signal was sent, or none if the job had ended by then.
+fn run_with_signal(
+  command: Str,
+  operation: Int,
+  signal: unix.SignalKind,
+) -> (CommandResult, List<u8>?)? {
+  process = start_command(command)
+  (exit_code, seen) = sim.pause_at_file_operation(
+    operation,
+    1m,
+    () => process.wait_for_exit(1m),
+    _ => {
+      process.signal(signal)
+      [read_file_bytes("roll.pbm")]
+    },
+  )
+
+  ended = exit_code else panic("the job didn't end")
+  [picture] = try seen
+  (CommandResult { exit_code: ended, stdout: process.stdout(), stderr: process.stderr() }, picture)
+}
+
+test "a signal at any time before the swap leaves every file as it was" with scenarios {
+  signal = each(unix.SignalKind.int, :term, :hup)
+  (out, is_replacing) = (each("roll.pbm", "link"), each(true, false))
+  command = "steps.pbm --width 800 --length 3000 --out {out}"
+  stopped = CommandResult {
+    exit_code: signal.exit_code(),
+    stderr: "wallpaper: the picture wasn't saved: \"{out}\": it was stopped\n",
+  }
+
+  with_tool(() => {
+    link_to_roll()
+    too_late = CommandResult { ..run_command(command), exit_code: signal.exit_code() }
+    (finished, new_picture) = (all_files(), read_file_bytes("roll.pbm"))
+    var operation = 1, is_swapped = false
+    loop {
+      remove_file("roll.pbm")
+      if is_replacing { write_file("roll.pbm", "an older picture") }
+      untouched = all_files()
+      (ended, picture) = run_with_signal(command, operation, signal) else break
+
+      // Only one operation can find the old picture and be too late: the swap itself.
+      if is_swapped { expect picture == new_picture }
+      is_swapped = is_swapped or all_files() != untouched
+      expect ended == if is_swapped { too_late } else { stopped }
+      expect all_files() == if is_swapped { finished } else { untouched }
       operation += 1
     }
+
+    expect is_swapped and all_files() == finished
   })
 }
 

@@ -23,6 +23,7 @@
    design over the whole wall, dot for dot at every seam.
 9. A nozzle that the report counts as rested fired no drop in that job.
 10. The teammates of a rested nozzle share its work as evenly as they would a dead one's.
+11. A save that I stop in time leaves my old picture as it was, and no draft.
 
 ## Other rules
 - The design starts at the roll's first row and left edge, or at a wall's top left corner, and is cut
@@ -57,5 +58,7 @@
   be the pattern or a pipe.
 - `--out roll.pbm > roll.pbm` isn't refused. The picture replaces the report, and the exit code
   doesn't say so.
-- Ctrl-C, SIGTERM or SIGHUP during a save removes the hidden draft beside `--out`. After SIGKILL, a
-  second Ctrl-C or a disk that stalls for 5 seconds, it stays until that name is next saved.
+- A job with `--out` that's stopped says that the picture wasn't saved, whatever else went wrong. One
+  that gets the signal after the swap prints its report, and then ends by that signal.
+- After SIGKILL, a second Ctrl-C or a disk that stalls for 5 seconds, a draft can stay until that name
+  is next saved.

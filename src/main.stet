@@ -3,7 +3,6 @@ import cli
 import io
 import sockets { Signals }
 import system
-import tasks
 import ./design { Design }
 import ./device { Printer }
 import ./head { Length, Nozzle, NozzleSet, Roll, Width }
@@ -13,6 +12,7 @@ import ./pattern { Pattern }
 import ./pbm
 import ./plan { Plan }
 import ./saving
+import ./stopping { Stopped }
 import ./tiling
 import ./wall as walls { Strips, Wall }
 
@@ -106,24 +106,17 @@ fn read_design(file: cli.File) -> Pattern fails Failure {
   }
 }
 
-const time_to_clean_up = 5s
-
-// The picture is written as the rows come, and only replaces `out` once it's whole. A signal to
-// stop fails the save, so that its draft is removed, and the program then ends by that signal.
+// The picture is written as the rows come, and only replaces `out` once it's whole.
 fn print_and_save(plan: Plan, design: Frozen<Design>, clogged: NozzleSet, out: Path) -> job.Report {
   var report: job.Report? = none
-  (_, received) = sockets.until_signal([:int, :term, :hup], time_to_clean_up, () => {
-    saving.save(out, pbm.file_size(plan.roll.width, plan.roll.length), add => {
-      add(pbm.header(plan.roll.width, plan.roll.length))
-      report = job.print_roll(plan, design, clogged, paper => {
-        if not tasks.yield_now() { fail io.error(out, :canceled) }
-        paper.draw_band(add)
-      })
+  saving.save(out, pbm.file_size(plan.roll.width, plan.roll.length), add => {
+    add(pbm.header(plan.roll.width, plan.roll.length))
+    report = job.print_roll(plan, design, clogged, paper => {
+      stopping.check()
+      paper.draw_band(add)
     })
   })
 
-  // This one came too late to stop the save.
-  if received is some(signal) { Signals.exit_with_signal(signal) }
   report else panic("a save that succeeds has run its closure")
 }
 
@@ -167,7 +160,7 @@ spec fn is_length_for(options: Options, length: Int) -> Bool {
   }
 }
 
-fn run(options: Options) -> job.Report fails Failure {
+fn run(options: Options) -> job.Report fails Failure | Stopped {
   // The job is planned for the roll that was asked for, and for just the nozzles in the lists.
   claim before Plan.new(roll, dead, weak) { is_asked_for(options, roll, dead, weak) }
   claim before job.print_roll(plan, _, clogged, _) {
@@ -212,7 +205,7 @@ fn run(options: Options) -> job.Report fails Failure {
   }
 
   clogged = nozzle_list.union(options.clogged)
-  report = match options.out {
+  match options.out {
     none => job.print_roll(plan, design, clogged, _ => {})
     some(out) => {
       if io.is_same_file(out.path(), options.pattern.path()) {
@@ -222,9 +215,39 @@ fn run(options: Options) -> job.Report fails Failure {
       print_and_save(plan, design, clogged, out.path())
     }
   } catch io.Error(e) {
-    fail Failure { problem: :lost_output, message: "the picture wasn't saved: {e}" }
+    fail not_saved(e)
+  }
+}
+
+fn not_saved(reason: io.Error) -> Failure {
+  Failure { problem: :lost_output, message: "the picture wasn't saved: {reason}" }
+}
+
+// With a picture to save, a signal fails the job at whatever stage it's in, and the program then
+// ends by that signal. With none there's nothing to clean up, so the signal ends it at once.
+fn run_until_signal(options: Options) -> job.Report fails Failure {
+  out = options.out else return run(options) catch Stopped(_) { panic("no signal is caught") }
+  var report: job.Report? = none, failure: Failure? = none
+  received = stopping.watch(() => {
+    {
+      report = run(options)
+    } catch e {
+      if e is Failure(reason) { failure = reason }
+    }
+  })
+
+  // The signal can be the cause of any failure, as when it also ends whatever pipes the pattern in.
+  if received is some(signal) {
+    Signals.exit_with_signal(signal)
+    failure = not_saved(io.error(out.path(), :canceled))
   }
 
+  // A signal that came after the swap leaves the report to be printed.
+  report else fail (failure else panic("only a signal stops a job"))
+}
+
+fn run_and_report(options: Options) -> job.Report fails Failure {
+  report = run_until_signal(options)
   io.with_stdout(add => add(report.text(shows_rested: not options.weak.is_empty()))) catch e {
     fail Failure { problem: :lost_output, message: "the report is incomplete: {e}" }
   }
@@ -239,7 +262,7 @@ fn main() -> u8 {
   }
 
   options = cli.read<Options>("wallpaper") catch e { return cli.report(e) }
-  report = run(options) catch e {
+  report = run_and_report(options) catch e {
     return io.report(e.problem.exit_code, "wallpaper: {system.unquoted_line(e.message)}")
   }
 

@@ -401,7 +401,12 @@ test "so is a picture of several blocks" with scenarios {
   })
 }
 
-fn all_files() -> Map<Text, List<u8>> { main_host().edit_disk(disk => copy disk.files) }
+// The fake disk keeps a removed file, with no real name, until its folder is next synced.
+fn all_files() -> Map<Text, List<u8>> {
+  var files = main_host().edit_disk(disk => copy disk.files)
+  files.retain((name, _) => not name.starts_with("\u{0}"))
+  files
+}
 
 fn link_to_roll() {
   main_host().edit_disk(disk => {
@@ -454,9 +459,7 @@ test "a signal at any time before the swap leaves every file as it was" with sce
       untouched = all_files()
       (ended, picture) = run_with_signal(command, operation, signal) else break
 
-      // Only one operation can find the old picture and be too late: the swap itself.
-      if is_swapped { expect picture == new_picture }
-      is_swapped = is_swapped or all_files() != untouched
+      is_swapped = picture == new_picture
       expect ended == if is_swapped { too_late } else { stopped }
       expect all_files() == if is_swapped { finished } else { untouched }
       operation += 1

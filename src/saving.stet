@@ -2,6 +2,7 @@
 // it asks for the disk's space ahead, and writes aligned blocks from where the bytes already are.
 import io
 import system { Disk, FsError, OpenFile }
+import ./stopping { Stopped }
 
 const block_size = 128 << 10
 const reserve_size = 64 << 20
@@ -17,16 +18,14 @@ type Draft {
   // However large the file, at most a block of it is held.
   claim @partial.size <= block_size
 
-// `fill` has to add exactly `size` bytes.
-pub fn save(path: Path, size: Int, fill: fn(fn([u8]) fails io.Error) fails io.Error)
-    fails io.Error {
+// `fill` has to add exactly `size` bytes. A signal at any time before the swap fails the save.
+pub fn save(path: Path, size: Int, fill: fn(fn([u8]) fails io.Error) fails io.Error | Stopped)
+    fails io.Error | Stopped {
   // The library knows what to do about a link or a device, and what to say of a bad path.
   var draft = Draft.start(path, size) else return io.save_with(path, fill)
-  {
-    fill(bytes => draft.add(bytes) catch reason { fail io.error(path, reason) })
-    draft.publish() catch reason { fail io.error(path, reason) }
-  } catch e {
-    _ = Disk.unlink(draft.file)
+  draft.complete(path, fill) catch e {
+    // The program can't end while a sync is under way, and this leaves that nothing to write.
+    if Disk.unlink(draft.file) is :done { _ = Disk.resize(draft.file, 0) }
     fail e
   }
 
@@ -46,6 +45,25 @@ fn Draft.start(path: Path, size: Int) -> Draft? {
   :ok(folder) = Disk.open_to_change(:path(path)) else return none
   :ok(file) = Disk.draft(folder, name.bytes, :writable, none) else return none
   Draft { folder, file, size }
+}
+
+fn Draft.complete(edit self, path: Path, fill: fn(fn([u8]) fails io.Error) fails io.Error | Stopped)
+    fails io.Error | Stopped {
+  // A power cut can't leave a picture that's only partly on the disk.
+  claim before Disk.publish(draft, _, _) { Disk.sync_yielding(draft, _) returned :done }
+
+  // The old file is only replaced if no signal had come by the end of the sync.
+  claim before Disk.publish(_, _, _) { stopping.watch returned none }
+  claim before Disk.sync_yielding(_, _) { stopping.watch never returned _ }
+
+  // A signal takes a moment to cancel the work, but one that has been sent is always returned.
+  received = stopping.watch(() => {
+    fill(bytes => @add(bytes) catch reason { fail io.error(path, reason) })
+    @finish() catch reason { fail io.error(path, reason) }
+  })
+
+  if received is not none { fail Stopped {} }
+  @publish() catch reason { fail io.error(path, reason) }
 }
 
 fn Draft.add(edit self, bytes: [u8]) fails FsError {
@@ -76,14 +94,21 @@ fn Draft.write_block(self, block: [u8]) fails FsError {
   @file.write_at(@written, block)
 }
 
-fn Draft.publish(self) fails FsError {
+fn Draft.finish(self) fails FsError {
   // The sync comes after the last write, so a power cut can't leave a picture with its end missing.
-  claim before Disk.publish(draft, _, _) { Disk.sync(draft, _) returned :done }
-  claim before OpenFile.write_at(_, _, _) { Disk.sync never called }
+  claim before OpenFile.write_at(_, _, _) { Disk.sync_yielding never called }
 
   if @written + @partial.size != @size { panic("the file isn't the size that was promised") }
   @write_block(@partial)
-  if Disk.sync(@file, true) is :failed(reason) { fail reason }
+  match Disk.sync_yielding(@file, true) {
+    :done => {}
+    :failed(reason) => fail reason
+    :canceled => fail :canceled
+    else => fail :other
+  }
+}
+
+fn Draft.publish(self) fails FsError {
   match Disk.publish(@file, false, false) {
     :done => {}
     :failed(reason) => fail reason

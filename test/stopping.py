@@ -27,13 +27,6 @@ def heed_signals():
         signal.signal(kind, signal.SIG_DFL)
 
 
-def draft_size():
-    try:
-        return sum(draft.stat().st_size for draft in PICTURE.parent.glob(".*"))
-    except FileNotFoundError:
-        return 0
-
-
 def wait_until(job, is_ready):
     while not is_ready():
         assert job.poll() is None, f"{job.args} ended too soon: {job.communicate()}"
@@ -65,3 +58,11 @@ for kind in signal.SIGINT, signal.SIGTERM, signal.SIGHUP:
     job = start(OGEE, "--length 237400")
     wait_until(job, lambda: bytes_written(job) >= 783 * 237_400 or PICTURE.stat().st_size > len(OLD))
     stop(job, kind)
+
+# All but the last block has been written, and this wall's dots take far longer to count.
+Path("tall.pbm").write_bytes(b"P4 65 28350\n" + bytes(9 * 28_350))
+job = start("tall.pbm", "--wall 10000x28350 --width 1 --drop 1")
+wait_until(job, lambda: bytes_written(job) >= 10_000 * 28_500 - 150 - (128 << 10))
+time.sleep(0.2)
+sent = time.monotonic()
+assert stop(job, signal.SIGINT) and time.monotonic() - sent < 4, "the count wasn't stopped"

@@ -3,6 +3,7 @@ import file_details
 import io
 import sim
 import system { Disk, FakeDisk }
+import tasks
 import unix
 import server/scenarios {
   CommandResult, check_all_or_nothing, main_host, read_file_bytes, remove_file, run_command,
@@ -475,4 +476,32 @@ test "a reader that goes away ends the tool with 141" with scenarios {
     process.close_output()
     expect process.wait_for_exit(1m) == 141
   })
+}
+
+type Rows = Int where 1 <= it <= 400_000
+
+// Tests count CPU time in steps, so this is exact. A slice ends when the job looks for a signal.
+fn is_always_stoppable(width: Int, height: Rows, drop: Size, roll: Roll, strips: Strips?) -> Bool {
+  rows = List.filled(width.ceil_div(8) * height, u8(0))
+  io.save("p.pbm", concat([pbm.header(width, height), rows]))
+  plan = Plan(roll, NozzleSet {})
+  report = tasks.isolated(limits: tasks.Limits { cpu: :per_slice(3ms) }, () => {
+    design = Frozen.of(Design(read_pattern("p.pbm"), drop, strips))
+    print_and_save(plan, design, NozzleSet {}, "/dev/null")
+  })
+
+  report.is_perfect()
+}
+
+test "no stage of a roll goes on for long without looking for a signal"
+    with Fs, Disk, FileInfo, FileControl = FakeDisk.new() {
+  (width, height, drop) = (each(1, 8, 65), each(1, 400_000), each(0, 1))
+  expect is_always_stoppable(width, height, drop, Roll { width: 1, length: 400_000 }, none)
+}
+
+test "nor does any stage of a wall, however its rows are split into strips"
+    with Fs, Disk, FileInfo, FileControl = FakeDisk.new() {
+  count = each(1, 100, 1000, 400_000)
+  strips = Strips(Wall { width: count, height: 400_000 / count }, 1, 0, 0)
+  expect is_always_stoppable(65, each(1, 400_000), 1, strips.roll, strips)
 }

@@ -23,7 +23,8 @@
    design over the whole wall, dot for dot at every seam.
 9. A nozzle that the report counts as rested fired no drop in that job.
 10. The teammates of a rested nozzle share its work as evenly as they would a dead one's.
-11. A save that I stop in time leaves my old picture as it was, and no draft.
+11. A save that I stop in time leaves my old picture as it was, and no draft. Ctrl-C, SIGTERM or
+    SIGHUP stops any job promptly, at any stage.
 
 ## Other rules
 - The design starts at the roll's first row and left edge, or at a wall's top left corner, and is cut

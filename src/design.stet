@@ -4,6 +4,7 @@ part proofs/design
 import ./dots
 import ./head { Roll, Tally, Width }
 import ./pattern { Pattern }
+import ./stopping
 import ./tiling as tilings { Tiling }
 import ./wall { Strips }
 
@@ -20,9 +21,11 @@ pub spec fn Design.has_dot(self, x: Int, row: Int) -> Bool {
 }
 
 pub fn Design.new(take pattern: Pattern, drop: Size = 0, strips: Strips? = none) -> Design {
-  claim result.strips == strips
-  claim every x: Size, y: Int {
-    result.tiling.has_dot(x, y) == tilings.has_dropped_dot(pattern, drop, x, y)
+  claim if succeeds { result.strips == strips }
+  claim if succeeds {
+    every x: Size, y: Int {
+      result.tiling.has_dot(x, y) == tilings.has_dropped_dot(pattern, drop, x, y)
+    }
   }
 
   design = Design { tiling: Tiling(pattern, drop), strips }
@@ -66,7 +69,7 @@ pub spec fn Design.dots_down_to(self, width: Int, end: Int) -> Int {
 pub fn Design.count_on(self, roll: Roll) -> Tally {
   require if @strips is some(strips) { roll == strips.roll }
 
-  claim result == @dots_down_to(roll.width, roll.length)
+  claim if succeeds { result == @dots_down_to(roll.width, roll.length) }
 
   proof if @is_plain() { @plain_counts_alike(roll.width, roll.length) }
   proof if @strips is none { @uncut_counts_alike(roll.width, roll.length) }
@@ -76,6 +79,7 @@ pub fn Design.count_on(self, roll: Roll) -> Tally {
   for strip in 0..strips.count {
     invariant total == @dots_down_to(roll.width, strips.top_of(strip))
 
+    stopping.check_at(strip * strips.wall.height, strips.wall.height)
     proof @strip_adds_its_dots(strips, strip, strips.wall.height)
     proof @gap_adds_no_dots(strips, strip, strips.gap)
     left = strips.left_of(strip)

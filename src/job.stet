@@ -7,6 +7,7 @@ import ./inspector { Findings, Inspector }
 import ./paper { Paper }
 import ./plan { Plan }
 import ./simulator { Mishaps, Simulator }
+import ./stopping { Stopped }
 import ./wall { Strips }
 import ./weave
 
@@ -26,7 +27,7 @@ pub fn print_roll<E>(
   design: Frozen<Design>,
   clogged: NozzleSet,
   take_band: fn(Paper) fails E,
-) -> Report fails E {
+) -> Report fails E | Stopped {
   // A dead nozzle is never fired, in any pass.
   claim before Printer.sweep(orders) { driver.spares(orders, plan.dead) }
 
@@ -129,7 +130,9 @@ fn final_report(
   proved require has_kept_up(inspection, printer.paper),
     printer.paper.first_row == printer.paper.roll.length
 
-  claim is_true_of(result, printer) and result.passes == passes and result.rested == rested
+  claim if succeeds {
+    is_true_of(result, printer) and result.passes == passes and result.rested == rested
+  }
 
   roll = printer.paper.roll
   findings = inspection.findings()

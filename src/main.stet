@@ -93,13 +93,14 @@ fn read_pattern(path: Path) -> Pattern {
   decode_unchanged(input)
 }
 
-fn read_design(file: cli.File) -> Pattern fails Failure {
+fn read_design(file: cli.File) -> Pattern fails Failure | Stopped {
   claim if fails Failure { problem, .. } { problem is :bad_input }
 
   read_pattern(file.path()) catch e {
     message = match e {
       io.Error(reason) => "{reason}"
       pbm.Damage(damage) => "\"{file.text()}\": {damage.message}"
+      Stopped(stopped) => fail stopped
     }
 
     fail Failure { problem: :bad_input, message }

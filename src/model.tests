@@ -51,7 +51,7 @@ pub fn draw<E>(width: Extent, height: Extent, has_dot: fn(Size, Size) -> Bool fa
     }
   }
 
-  Pattern(width, height, rows)
+  Pattern(width, height, rows) catch _ { panic("these tests send no signal") }
 }
 
 // A design with no symmetry, in which about half the positions have a dot.

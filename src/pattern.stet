@@ -3,6 +3,7 @@ part proofs/pattern
 
 import ./dots
 import ./head
+import ./stopping
 
 pub type Extent = Size where it >= 1
 
@@ -28,10 +29,12 @@ pub spec fn Pattern.has_dot(self, x: Int, row: Int) -> Bool {
 
 // Takes the rows of a P4 file, whose padding may be anything.
 pub fn Pattern.new(width: Extent, height: Extent, take rows: List<u8>) -> Pattern {
-  claim result.width == width and result.height == height
-  claim every row in 0..height {
-    every x in 0..width {
-      result.has_dot(x, row) == dots.dot_at(row_of(rows, width, row), x)
+  claim if succeeds { result.width == width and result.height == height }
+  claim if succeeds {
+    every row in 0..height {
+      every x in 0..width {
+        result.has_dot(x, row) == dots.dot_at(row_of(rows, width, row), x)
+      }
     }
   }
 
@@ -47,6 +50,7 @@ pub fn Pattern.new(width: Extent, height: Extent, take rows: List<u8>) -> Patter
         }
       }
 
+      stopping.check_at(row)
       spec before = trimmed
       dots.trim(edit trimmed.chunk(row, row_size), width)
       prove every other in 0..height {
@@ -108,7 +112,7 @@ pub spec fn Pattern.dots_down_to(self, width: Int, end: Int) -> Int {
 
 // The dots that belong on a whole roll.
 pub fn Pattern.count_on(self, roll: head.Roll) -> head.Tally {
-  claim result == @dots_down_to(roll.width, roll.length)
+  claim if succeeds { result == @dots_down_to(roll.width, roll.length) }
 
   (across, dots_left) = (roll.width / @width, roll.width % @width)
   (along, rows_left) = (roll.length / @height, roll.length % @height)
@@ -118,6 +122,7 @@ pub fn Pattern.count_on(self, roll: head.Roll) -> head.Tally {
     invariant total
       == along * @dots_down_to(roll.width, row) + @dots_down_to(roll.width, min(row, rows_left))
 
+    stopping.check_at(row)
     repeat = @rows.chunk(row, row_size)
     proof @repeats_across(row, across, dots_left)
     var in_row = dots.count_before(repeat, dots_left)

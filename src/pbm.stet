@@ -7,6 +7,7 @@ import masks
 import ./dots
 import ./packer { Packer }
 import ./pattern { Extent, Pattern }
+import ./stopping { Stopped }
 
 pub table Damage | message: Str {
   not_pbm        | "it isn't a PBM picture, which starts with P1 or P4"
@@ -76,7 +77,7 @@ pub fn Decoder.add(edit self, piece: [u8]) fails Damage {
   }
 }
 
-pub fn Decoder.finish(take self) -> Pattern fails Damage {
+pub fn Decoder.finish(take self) -> Pattern fails Damage | Stopped {
   match take @stage {
     :letter | :kind => fail :not_pbm
     :width => fail :bad_size

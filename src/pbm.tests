@@ -8,7 +8,7 @@ type Outcome = picture(Pattern) | damaged(Damage)
 fn decode(input: [u8], piece_size: PieceSize = 500) -> Pattern fails Damage {
   var decoder = Decoder(input.size)
   for piece in input.chunks(piece_size) { decoder.add(piece) }
-  decoder.finish()
+  decoder.finish() catch Stopped(_) { panic("these tests send no signal") }
 }
 
 fn matches_plain_reader(input: [u8], piece_size: PieceSize) -> Bool {

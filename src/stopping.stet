@@ -17,3 +17,11 @@ pub fn watch<E>(work: fn() fails E) -> unix.SignalKind? fails E {
 pub fn check() fails Stopped {
   if not tasks.yield_now() { fail Stopped {} }
 }
+
+// Asking can take far longer than a row does, so a loop over rows only asks this often.
+const rows_between_checks = 1024
+
+// Call this for each row of a loop, or for each run of `count` rows.
+pub inline fn check_at(row: Size, count: Size = 1) fails Stopped {
+  if row % rows_between_checks + count >= rows_between_checks { check() }
+}

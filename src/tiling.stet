@@ -4,6 +4,7 @@ part proofs/tiling
 import ./dots
 import ./head { Tally, Width }
 import ./pattern as patterns { Pattern }
+import ./stopping
 
 // Whether a pattern that's repeated with this drop has a dot at (x, y).
 pub spec fn has_dropped_dot(pattern: Pattern, drop: Int, x: Int, y: Int) -> Bool {
@@ -31,7 +32,9 @@ const least_quick_width = 64
 
 // The same tiling, from a pattern that's wide enough to be drawn quickly.
 pub fn Tiling.widened(take self) -> Tiling {
-  claim every x: Size, y: Int { result.has_dot(x, y) == @has_dot(x, y) }
+  claim if succeeds {
+    every x: Size, y: Int { result.has_dot(x, y) == @has_dot(x, y) }
+  }
 
   var wide = self
   while wide.pattern.width < least_quick_width { wide = wide.doubled() }
@@ -42,7 +45,9 @@ pub fn Tiling.widened(take self) -> Tiling {
 fn Tiling.doubled(self) -> Tiling {
   require @pattern.width < least_quick_width
 
-  claim every x: Size, y: Int { result.has_dot(x, y) == @has_dot(x, y) }
+  claim if succeeds {
+    every x: Size, y: Int { result.has_dot(x, y) == @has_dot(x, y) }
+  }
 
   (width, height) = (2 * @pattern.width, @pattern.height)
   row_size = dots.bytes_for(width)
@@ -54,6 +59,7 @@ fn Tiling.doubled(self) -> Tiling {
       }
     }
 
+    stopping.check_at(y)
     spec before = rows
     @draw(0, y, width, edit drawn)
     rows.chunk(y, row_size).copy_from(drawn[..row_size])
@@ -124,7 +130,7 @@ pub spec fn Tiling.dots_down_to(self, left: Int, width: Int, end: Int) -> Int {
 
 // Counts them by drawing the rows until they come round again.
 pub fn Tiling.count_in(self, left: Size, width: Width, height: Size) -> Tally {
-  claim result == @dots_down_to(left, width, height)
+  claim if succeeds { result == @dots_down_to(left, width, height) }
 
   (along, rows_left) = (height / @pattern.height, height % @pattern.height)
   var total: Tally = 0, drawn = dots.blank_row(width)
@@ -133,6 +139,7 @@ pub fn Tiling.count_in(self, left: Size, width: Width, height: Size) -> Tally {
     invariant total
       == along * @dots_down_to(left, width, y) + @dots_down_to(left, width, min(y, rows_left))
 
+    stopping.check_at(y)
     @draw(left, y, width, edit drawn)
     proof @drawn_row_has_same_count(left, width, y, drawn)
     total += i128(dots.count_before(drawn, width)) * (along + Int(y < rows_left))

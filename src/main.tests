@@ -344,6 +344,27 @@ test "a pattern that's rewritten is judged as the old file or the new one" with 
   })
 }
 
+// A pattern of 8 by 150,000 takes three reads. Every row is this byte.
+fn stripes(row: u8) -> List<u8> { concat(["P4 8 150000\n", List.filled(150_000, row)]) }
+
+test "a blank pattern that's overwritten by a solid one prints as one or the other" with scenarios {
+  with_tool(() => {
+    write_file("p.pbm", stripes(0))
+    operation = each(1..=20)
+    (ran, rewrite) = sim.pause_at_file_operation(
+      operation,
+      1m,
+      () => run_command("p.pbm --width 8 --length 150000"),
+      // This leaves the file's time as it was, as a write through a memory map can.
+      _ => main_host().edit_disk(disk => { disk.files["p.pbm"] = stripes(0xff) }),
+    )
+
+    if operation == 20 { expect rewrite is none }  // So no operation was left out.
+    expect ran.exit_code == 0
+    expect ran.stdout.lines()[2] is "dots in the pattern: 0" | "dots in the pattern: 1,200,000"
+  })
+}
+
 test "a pattern that keeps changing is given up on at the third read"
     with Fs, Disk, FileInfo, FileControl = FakeDisk.new() {
   Fs.write_file("dot.pbm", "P1 1 1 1")

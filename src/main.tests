@@ -365,6 +365,42 @@ test "a blank pattern that's overwritten by a solid one prints as one or the oth
   })
 }
 
+// No two numbers give the same picture, but the files are all one size, in either format.
+fn version(number: Int, is_plain: Bool) -> (Pattern, List<u8>) {
+  if not is_plain {
+    return (Pattern(8, 150_000, List.filled(150_000, u8(number))), stripes(u8(number)))
+  }
+
+  size = stripes(0).size
+  file = "P1 1 {number}".pad_end(size - number) + "1".repeat(number)
+  (Pattern(1, number, List.filled(number, u8(0x80))), file.into_bytes())
+}
+
+// A read of the fake disk takes 2 ms.
+type Pause = Int where 0 <= it <= 20
+type Rewrites = List<(Pause, Bool)> where it.size <= 12
+
+test "however a pattern is overwritten, it's read as one whole version or refused" (
+  starts_plain: Bool,
+  rewrites: Rewrites,
+) with Fs, Disk, FileInfo, FileControl = FakeDisk.new() {
+  first = version(1, starts_plain)
+  later = List.filled_by(rewrites.size, i => version(i + 2, rewrites[i].1))
+  Fs.files["p.pbm"] = first.1
+  (outcome, _) = tasks.all(
+    () => some(read_pattern("p.pbm")) catch io.Error { reason: :changed, .. } { none },
+    () => for i, (pause, _) in rewrites {
+      _ = tasks.sleep(1ms * pause)
+      Fs.files["p.pbm"] = later[i].1
+    },
+  )
+
+  match outcome {
+    some(pattern) => expect pattern == first.0 or later.any(whole => whole.0 == pattern)
+    none => expect rewrites.size >= 3
+  }
+}
+
 test "a pattern that keeps changing is given up on at the third read"
     with Fs, Disk, FileInfo, FileControl = FakeDisk.new() {
   Fs.write_file("dot.pbm", "P1 1 1 1")

@@ -25,6 +25,7 @@
 10. The teammates of a rested nozzle share its work as evenly as they would a dead one's.
 11. A save that I stop in time leaves my old picture as it was, and no draft. Ctrl-C, SIGTERM or
     SIGHUP stops any job promptly, at any stage.
+12. A pattern that's seen to change while it's read is never printed from that reading.
 
 ## Other rules
 - The design starts at the roll's first row and left edge, or at a wall's top left corner, and is cut
@@ -54,7 +55,6 @@
 - A pattern file holds one picture. One with anything but blanks or P1 comments after it is refused.
 - A P4 file with blanks after its rows is refused too if the rows start with what looks like a blank
   line, as when its header ends in CR LF. There's no telling which end has the spare bytes.
-- A pattern file that changes while it's read is read again, and refused if that happens three times.
 - A spoiled roll's picture is still saved. A refused job leaves `--out` alone, and `--out` may not
   be the pattern or a pipe.
 - `--out roll.pbm > roll.pbm` isn't refused. The picture replaces the report, and the exit code

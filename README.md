@@ -56,6 +56,12 @@ blank gaps to cut along. They hang from left to right, sharing 1 cm at each seam
 It exits with 0 for a perfect roll, 1 for a spoiled one, 2 for a bad option or pattern, 3 if its
 output couldn't be written, and 4 if the job is refused.
 
+### A pattern that changes
+A pattern file has to read the same twice running, by a 64-bit checksum, and keep its size and time
+meanwhile. After three failed tries it's refused, with exit code 2. A writer that pauses halfway looks
+finished, so what it has written by then can still be printed. To rule that out, write a new file and
+rename it over the old one. A pipe is read once.
+
 ## The printer
 - **Head** (src/head.stet). There are 252 nozzles, 5 rows apart, which take turns among four columns.
   The columns are 0, 11, 46 and 57 dots from the head's left side.
@@ -133,8 +139,7 @@ is any that isn't in `--dead`, even a weak one.
 
 **Where the proofs stop:**
 - They start from the pattern and the options as they were read, and end at the report's numbers and
-  the rows that are drawn for the picture. A pattern that's overwritten in place while it's read can be
-  read as a mix of old and new, and still print as perfect (REVIEWS.md).
+  the rows that are drawn for the picture.
 - If `--out` is a link or is under /dev, Stet's library saves it. What's said here of drafts and blocks
   doesn't cover that.
 - They don't rule out a panic, or say how long a job takes.

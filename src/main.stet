@@ -1,5 +1,6 @@
 // The `wallpaper` command. Only this module and ./saving touch files or print.
 import cli
+import crc
 import io
 import sockets { Signals }
 import system
@@ -60,21 +61,44 @@ const spoiled_exit_code: u8 = 1
 
 data Failure { problem: Problem, message: Text }
 
-// A file that's rewritten while it's being read is read again, up to this many times in all.
-const max_reads = 3
+// A file that's rewritten while it's being read is tried again, up to this many times in all.
+const max_tries = 3
 
-fn decode(input: io.File, size: Size) -> Pattern {
+// `see` is shown each piece of the file before it's decoded.
+fn decode(input: io.File, size: Size, see: fn([u8])) -> Pattern {
   var decoder = pbm.Decoder(size)
-  input.read_with(piece => decoder.add(piece))
+  input.read_with(piece => {
+    see(piece)
+    decoder.add(piece)
+  })
+
   decoder.finish()
+}
+
+// Tells two readings apart, without holding either.
+data Digest { size: Size = 0, checksum: u64 = 0 }
+
+fn Digest.add(edit self, piece: [u8]) {
+  @size += piece.size
+  @checksum = crc.crc64(@checksum, piece)
 }
 
 type Reading = picture(Pattern) | damaged(pbm.Damage)
 
+// A file can be overwritten and keep its size and time, so it also has to read the same twice.
 // A mix of two good files can look damaged, so damage only counts if the file hasn't changed.
 fn decode_unchanged(input: io.File) -> Pattern {
   reading = input.fail_if_changed(() => {
-    Reading.picture(decode(input, input.size())) catch pbm.Damage(damage) { :damaged(damage) }
+    var first = Digest {}, second = Digest {}
+    decoded = Reading.picture(
+      decode(input, input.size(), piece => first.add(piece))
+    ) catch pbm.Damage(damage) {
+      :damaged(damage)
+    }
+
+    input.read_with(max_bytes: first.size, piece => second.add(piece))
+    if second != first { fail input.error(:changed) }
+    decoded
   })
 
   match take reading {
@@ -85,8 +109,11 @@ fn decode_unchanged(input: io.File) -> Pattern {
 
 fn read_pattern(path: Path) -> Pattern {
   input = io.open(path)
-  if input.stat().kind is not :file { return decode(input, 0) }
-  for _ in 1..max_reads {
+  if input.stat().kind is not :file {
+    return decode(input, 0, _ => {})
+  }
+
+  for _ in 1..max_tries {
     return decode_unchanged(input) catch io.Error { reason: :changed | :busy, .. } { continue }
   }
 

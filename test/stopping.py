@@ -11,11 +11,11 @@ PICTURE = Path("saves/roll.pbm")
 OLD = b"an older picture"
 
 
-def start(pattern, options):
+def start(pattern, options, out=PICTURE):
     PICTURE.parent.mkdir(exist_ok=True)
     PICTURE.write_bytes(OLD)
     return subprocess.Popen(
-        [os.environ["PROGRAM"], pattern, *options.split(), f"--out={PICTURE}"],
+        [os.environ["PROGRAM"], pattern, *options.split(), f"--out={out}"],
         stdout=subprocess.PIPE, stderr=subprocess.PIPE, text=True,
         preexec_fn=heed_signals,
     )
@@ -66,3 +66,26 @@ wait_until(job, lambda: bytes_written(job) >= 10_000 * 28_500 - 150 - (128 << 10
 time.sleep(0.2)
 sent = time.monotonic()
 assert stop(job, signal.SIGINT) and time.monotonic() - sent < 4, "the count wasn't stopped"
+
+# Four saves overlap, and three are killed. The next removes their drafts, and spares the other's.
+os.symlink(PICTURE, "link")
+for out in PICTURE, "link":
+    jobs = []
+    try:
+        for _ in range(4):
+            job = start(OGEE, "--width 1 --length 100000000000 --clogged 0-251", out)
+            jobs.append(job)
+            wait_until(job, lambda: len(os.listdir(PICTURE.parent)) == 1 + len(jobs))
+        running = jobs[2]
+        for job in jobs[0], jobs[1], jobs[3]:
+            job.kill()
+            job.wait()
+        assert start(OGEE, "--length 10", out).wait() == 0
+        [draft] = PICTURE.parent.glob(".*")
+        assert draft.resolve() in [fd.resolve() for fd in Path(f"/proc/{running.pid}/fd").iterdir()]
+    finally:
+        for job in jobs:
+            job.kill()
+            job.wait()
+    assert start(OGEE, "--length 10", out).wait() == 0
+    assert os.listdir(PICTURE.parent) == [PICTURE.name]

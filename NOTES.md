@@ -61,5 +61,3 @@
   doesn't say so.
 - A job with `--out` that's stopped says that the picture wasn't saved, whatever else went wrong. One
   that gets the signal after the swap prints its report, and then ends by that signal.
-- After SIGKILL, a second Ctrl-C or a disk that stalls for 5 seconds, a draft can stay until that name
-  is next saved.

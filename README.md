@@ -56,6 +56,21 @@ blank gaps to cut along. They hang from left to right, sharing 1 cm at each seam
 It exits with 0 for a perfect roll, 1 for a spoiled one, 2 for a bad option or pattern, 3 if its
 output couldn't be written, and 4 if the job is refused.
 
+### Stopping a save
+The picture is written to a hidden draft beside `--out`, and swapped in once it's whole. Ctrl-C, SIGTERM
+or SIGHUP at any time before the swap keeps the old file, removes the draft, says that the picture
+wasn't saved, prints no report, and ends the program by that signal.
+
+SIGKILL, a crash, a power cut, a second Ctrl-C or a disk that stalls for 5 seconds can leave the draft.
+The next save to that name removes all such drafts, and leaves those of saves that are still running.
+But some can stay:
+- on a disk without file locks, where there's no telling whether their save is running
+- if they're another user's, and you may not open or remove them
+- on a system without /proc, or if over 100 saves to one name ran at once
+
+Then wait until no save to that name is running, and delete them yourself. For roll.pbm they're
+`.roll.pbm.*.saving~`, in the same folder. If `--out` is a link, they go by the file that it leads to.
+
 ### A pattern that changes
 A pattern file has to read the same twice running, by a 64-bit checksum, and keep its size and time
 meanwhile. After three failed tries it's refused, with exit code 2. A writer that pauses halfway looks
@@ -140,8 +155,8 @@ is any that isn't in `--dead`, even a weak one.
 **Where the proofs stop:**
 - They start from the pattern and the options as they were read, and end at the report's numbers and
   the rows that are drawn for the picture.
-- If `--out` is a link or is under /dev, Stet's library saves it. What's said here of drafts and blocks
-  doesn't cover that.
+- If `--out` is /dev/null, or no draft can be started for it, it's left to Stet's library. What's said
+  here of drafts and blocks doesn't cover that.
 - They don't rule out a panic, or say how long a job takes.
 - They take as given the head's measurements and motion in src/head.stet, and the order in which dots
   and nozzles are stored as bits.

@@ -1,7 +1,10 @@
 // Saves a large file whole or not at all, by the same steps as `io.save_with`. It's quicker, since
 // it asks for the disk's space ahead, and writes aligned blocks from where the bytes already are.
+import file_details
 import io
 import system { Disk, FsError, OpenFile }
+import tasks
+import unix { FileInfo }
 import ./stopping { Stopped }
 
 const block_size = 128 << 10
@@ -21,7 +24,7 @@ type Draft {
 // `fill` has to add exactly `size` bytes. A signal at any time before the swap fails the save.
 pub fn save(path: Path, size: Int, fill: fn(fn([u8]) fails io.Error) fails io.Error | Stopped)
     fails io.Error | Stopped {
-  // The library knows what to do about a link or a device, and what to say of a bad path.
+  // The library knows what to do about a device, and what to say of a bad path.
   var draft = Draft.start(path, size) else return io.save_with(path, fill)
   draft.complete(path, fill) catch e {
     // The program can't end while a sync is under way, and this leaves that nothing to write.
@@ -35,16 +38,63 @@ pub fn save(path: Path, size: Int, fill: fn(fn([u8]) fails io.Error) fails io.Er
   }
 }
 
-// This is none unless the path is an ordinary file's or a free name, and can be replaced.
-fn Draft.start(path: Path, size: Int) -> Draft? {
+// This is none unless the path leads to an ordinary file or a free name, and that can be replaced.
+fn Draft.start(given: Path, size: Int) -> Draft? {
+  path = file_details.resolve_link(given) catch _ { return none }
   old_file = io.stat_no_follow(path) catch _ { return none }
   if old_file is some(stat) and stat.kind is not :file { return none }
   name = try path.name()
   spelled = path.display()
-  if spelled.starts_with("/dev/") or not spelled.bytes.ends_with(name.bytes) { return none }
+  is_device = spelled.starts_with("/dev/") and not spelled.starts_with("/dev/shm/")
+  if is_device or spelled.ends_with("/") or spelled.ends_with("/.") { return none }
   :ok(folder) = Disk.open_to_change(:path(path)) else return none
   :ok(file) = Disk.draft(folder, name.bytes, :writable, none) else return none
+  remove_abandoned_drafts(folder, name.bytes, file)
   Draft { folder, file, size }
+}
+
+// A new draft takes the lowest number that no running save has, and the library removes any killed
+// save's draft that had it. So holding spare drafts, up to the last number that's taken, removes
+// them all, and leaves it to the library's locks to tell which those are.
+fn remove_abandoned_drafts(folder: OpenFile, name: [u8], own: OpenFile) {
+  first = name_of(own) else return
+  last = last_number(folder, first)
+  var spares = List<OpenFile>(), reached = first.number
+  while reached < last and tasks.yield_now() {
+    :ok(spare) = Disk.draft(folder, name, :writable, none) else break
+    reached = name_of(spare)?.number else last
+    spares.push(spare)
+  }
+
+  for spare in spares { _ = Disk.unlink(spare) }
+}
+
+// A name's first draft is .NAME.HASH.saving~, its second is .NAME.HASH-2.saving~, and so on.
+data DraftName { stem: Text, number: Int }
+
+const draft_ending = ".saving~"
+
+fn name_of(draft: OpenFile) -> DraftName? {
+  :ok(path) = FileInfo.real_path_of(draft) else return none
+  (_, some(name)) = (try path.strip_suffix(draft_ending)).cut_last('/') else return none
+  (start, some(tag)) = name.cut_last('.') else return none
+  (hash, digits) = tag.cut('-')
+  DraftName { stem: "{start}.{hash}", number: try (digits else "1").to_int() }
+}
+
+// Saves that have ended leave unused numbers, but only this many if as many ran at once.
+const longest_gap = 100
+
+// The program's limits don't let it list the folder, so it tries the numbers in turn.
+fn last_number(folder: OpenFile, first: DraftName) -> Int {
+  var last = first.number, number = first.number
+  while number < last + longest_gap {
+    number += 1
+    name = system.raw_name_bytes("{first.stem}-{number}{draft_ending}")
+    if FileInfo.stat(folder.entry(name), false) is :ok(_) { last = number }
+  }
+
+  last
 }
 
 fn Draft.complete(edit self, path: Path, fill: fn(fn([u8]) fails io.Error) fails io.Error | Stopped)

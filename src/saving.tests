@@ -24,6 +24,15 @@ type Running { draft: Draft, hidden_name: Text, out: Out, contents: u8 }
 
 fn hidden_names() -> List<Text> { io.list_names(".").filter(name => name.starts_with(".")) }
 
+test "a killed save's draft is found after as many as 99 that have ended" {
+  var drafts = List.filled_by(101, _ => Draft.start("roll.pbm", 0) else panic("it's a free name"))
+  _ = drafts.pop()
+  for draft in drafts { _ = Disk.unlink(draft.file) }
+  expect hidden_names().size == 1
+  save("roll.pbm", 0, _ => {})
+  expect hidden_names() == []
+}
+
 test "a save removes just the drafts of its name's killed saves, and the rest can finish" (
   steps: List<Step>,
 ) {

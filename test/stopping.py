@@ -27,6 +27,10 @@ def heed_signals():
         signal.signal(kind, signal.SIG_DFL)
 
 
+def drafts():
+    return list(PICTURE.parent.glob(".*"))
+
+
 def wait_until(job, is_ready):
     while not is_ready():
         assert job.poll() is None, f"{job.args} ended too soon: {job.communicate()}"
@@ -69,23 +73,23 @@ assert stop(job, signal.SIGINT) and time.monotonic() - sent < 4, "the count wasn
 
 # Four saves overlap, and three are killed. The next removes their drafts, and spares the other's.
 os.symlink(PICTURE, "link")
-for out in PICTURE, "link":
+for out in PICTURE, "link", os.fsdecode(b"saves/not UTF-8 \xff"), "saves/" + "long" * 63:
     jobs = []
     try:
         for _ in range(4):
             job = start(OGEE, "--width 1 --length 100000000000 --clogged 0-251", out)
             jobs.append(job)
-            wait_until(job, lambda: len(os.listdir(PICTURE.parent)) == 1 + len(jobs))
+            wait_until(job, lambda: len(drafts()) == len(jobs))
         running = jobs[2]
         for job in jobs[0], jobs[1], jobs[3]:
             job.kill()
             job.wait()
         assert start(OGEE, "--length 10", out).wait() == 0
-        [draft] = PICTURE.parent.glob(".*")
+        [draft] = drafts()
         assert draft.resolve() in [fd.resolve() for fd in Path(f"/proc/{running.pid}/fd").iterdir()]
     finally:
         for job in jobs:
             job.kill()
             job.wait()
     assert start(OGEE, "--length 10", out).wait() == 0
-    assert os.listdir(PICTURE.parent) == [PICTURE.name]
+    assert drafts() == []

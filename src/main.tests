@@ -301,6 +301,51 @@ test "bad input exits with 2, and says what's wrong" with scenarios {
   })
 }
 
+test "an option that's given twice is refused by name, before anything is read or saved"
+    with scenarios {
+  (arguments, option) = each(
+    ("steps.pbm --wall 100x20 --wall 200x20", "--wall"),
+    ("steps.pbm --wall junk --wall 10x2", "--wall"),
+    ("steps.pbm --length 2 --out a.pbm --out b.pbm", "--out"),
+    ("missing.pbm --width 9 --length 2 --width 9", "--width"),
+    ("missing.pbm --length 2 --out a.pbm --length=3", "--length"),
+    ("missing.pbm --drop 0 --drop 0", "--drop"),
+    ("missing.pbm --overlap 1 --wall 10x2 --overlap 2", "--overlap"),
+    ("missing.pbm --wall 10x2 --gap 150 --gap 150", "--gap"),
+  )
+
+  with_tool(() => {
+    untouched = all_files()
+    refused = run_command(arguments)
+    expect refused.exit_code == 2 and refused.stdout == "" and refused.stderr.contains(option)
+    expect all_files() == untouched
+  })
+}
+
+test "each of the three nozzle lists adds up" with scenarios {
+  with_tool(() => {
+    write_file("p.pbm", "P1\n1 1\n1\n")
+    lists = "--dead 70 --dead 3 --weak 133 --weak 4 --clogged 7 --clogged 70"
+    stdout = """
+      roll: 64 dots wide, 41 long
+      passes: 21
+      weak nozzles rested: 2
+      dots in the pattern: 2,624
+      dots landed in place: 2,592
+      dots missing: 32
+      stray dots: 0
+      drops on top of another: 0
+      drops off the paper: 0
+      dead nozzle firings: 32
+      first flaw: row 40, x 0
+      result: spoiled
+
+      """
+    expect run_command("p.pbm --width 64 --length 41 {lists}")
+      == CommandResult { exit_code: 1, stdout }
+  })
+}
+
 // Runs the small job, and rewrites its pattern in place just before its nth file operation. It's
 // none if the job had ended by then.
 fn run_with_rewrite(operation: Int, contents: [u8]) -> CommandResult? {

@@ -26,6 +26,7 @@
 11. A save that I stop in time leaves my old picture as it was, and no draft. Ctrl-C, SIGTERM or
     SIGHUP stops any job promptly, at any stage.
 12. A pattern that's seen to change while it's read is never printed from that reading.
+13. No value that I give is silently dropped.
 
 ## Other rules
 - The design starts at the roll's first row and left edge, or at a wall's top left corner, and is cut
@@ -38,8 +39,9 @@
   woven, refused, reported on and saved like any other roll of that length.
 - `--wall` takes only digits, with a small x between them.
 - These exit with 2 and name the option, before the pattern is read or dead nozzles are looked at: a
-  malformed or out-of-range value, `--length` with `--wall`, `--overlap` or `--gap` without `--wall`
-  (even at their defaults), and a wall whose roll would be over 2^56 rows.
+  malformed or out-of-range value, a repeat of any option but a nozzle list, `--length` with `--wall`,
+  `--overlap` or `--gap` without `--wall` (even at their defaults), and a wall whose roll would be over
+  2^56 rows.
 - The head may hang over the roll's ends, so the first and last rows are woven like any others.
 - The printer may hold the pattern, so long as every pass is sent and simulated.
 - A roll under 63 rows long isn't crossed by every nozzle, and the ones that miss it can't stop it.

@@ -53,6 +53,9 @@ blank gaps to cut along. They hang from left to right, sharing 1 cm at each seam
 | `--clogged LIST` | More dead nozzles, which the driver isn't told about. |
 | `--out FILE` | Saves what landed as a PBM picture. |
 
+The three nozzle lists can be repeated, and add up. Any other option is refused if it's given twice,
+even with the same value.
+
 It exits with 0 for a perfect roll, 1 for a spoiled one, 2 for a bad option or pattern, 3 if its
 output couldn't be written, and 4 if the job is refused.
 

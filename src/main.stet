@@ -289,7 +289,7 @@ fn main() -> u8 {
     run never failed and every run(_) returned report { report.is_perfect() }
   }
 
-  options = cli.read<Options>("wallpaper") catch e { return cli.report(e) }
+  options = cli.read<Options>("wallpaper", reject_repeats: true) catch e { return cli.report(e) }
   report = run_and_report(options) catch e {
     return io.report(e.problem.exit_code, "wallpaper: {system.unquoted_line(e.message)}")
   }

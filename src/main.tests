@@ -262,6 +262,16 @@ test "weak nozzles that a row can't do without print it, and aren't counted" wit
   })
 }
 
+test "a team that's all weak or dead keeps working, while another's weak nozzle rests"
+    with scenarios {
+  with_tool(() => {
+    write_file("p.pbm", "P1\n1 1\n1\n")
+    stdout = "roll: 64 dots wide, 200 long\n" + perfect_counts("24", "12,800", rested: 1)
+    expect run_command("p.pbm --width 64 --length 200 --dead 70,133 --weak 3,7,196")
+      == CommandResult { stdout }
+  })
+}
+
 test "a dead team is still refused, even if its nozzles are listed as weak" with scenarios {
   with_tool(() => {
     write_file("p.pbm", "P1\n3 2\n110\n100\n")
@@ -465,6 +475,16 @@ test "the picture shows what landed, and not what should have" with scenarios {
   with_tool(() => {
     _ = run_command("steps.pbm --width 10 --length 2 {fault} --out roll.pbm")
     expect read_file_bytes("roll.pbm") == concat(["P4\n10 2\n", first_row, [0b0010_0100, 0x80]])
+  })
+}
+
+test "a saved picture can be printed as a pattern" with scenarios {
+  with_tool(() => {
+    write_file("p.pbm", "P1\n3 2\n110\n100\n")
+    expect run_command("p.pbm --width 10 --length 3 --out roll.pbm")
+      == CommandResult { stdout: "roll: 10 dots wide, 3 long\n" + perfect_counts("20", "18") }
+    expect run_command("roll.pbm --width 20 --length 6")
+      == CommandResult { stdout: "roll: 20 dots wide, 6 long\n" + perfect_counts("21", "72") }
   })
 }
 

@@ -57,11 +57,22 @@ def stop(job, kind):
     return is_in_time
 
 
-# Every byte has been written, and the job is waiting for the disk.
-for kind in signal.SIGINT, signal.SIGTERM, signal.SIGHUP:
-    job = start(OGEE, "--length 237400")
-    wait_until(job, lambda: bytes_written(job) >= 783 * 237_400 or PICTURE.stat().st_size > len(OLD))
-    stop(job, kind)
+def seconds_to_sync(size):
+    with open("synced", "wb", buffering=0) as file:
+        file.write(bytes(size))
+        began = time.monotonic()
+        os.fsync(file.fileno())
+        return time.monotonic() - began
+
+
+# Every byte has been written, and the job is waiting for the disk. A disk in memory has no such
+# stage, and the signal would come just as the picture is swapped.
+SIZE = 783 * 237_400
+if seconds_to_sync(SIZE) > 0.02:
+    for kind in signal.SIGINT, signal.SIGTERM, signal.SIGHUP:
+        job = start(OGEE, "--length 237400")
+        wait_until(job, lambda: PICTURE.stat().st_size > len(OLD) or bytes_written(job) >= SIZE)
+        stop(job, kind)
 
 # All but the last block has been written, and this wall's dots take far longer to count.
 Path("tall.pbm").write_bytes(b"P4 65 28350\n" + bytes(9 * 28_350))

@@ -1,10 +1,7 @@
 # Notes
 
 ## Open questions
-- What should happen when a row's four nozzles are all weak or dead, with at least one only weak? The
-  ticket on `--weak` gives their share to nobody. Rules 1 and 4 say that the row is still printed, so
-  for now those weak nozzles all keep working, just as without `--weak`, and aren't counted as rested.
-  The other choices are to wear out one of them and rest the others, or to refuse the job.
+None.
 
 ## Rules that must always hold
 1. Every dot of the pattern lands exactly once, in its proper place, even at the roll's two ends. So
@@ -18,7 +15,7 @@
 5. The report tells me what really landed, and never calls a spoiled roll good.
 6. A longer roll, a larger wall or more strips take no more memory.
 7. On a roll of ordinary width, a few hundred million dot positions take seconds at most. So does a
-   wall of 4 m by 2.4 m, with or without a drop.
+   wall of 4 m by 2.4 m, with or without a drop, and with overlaps of up to half a strip.
 8. Cut from a perfect roll and hung in order, with their overlaps, the strips show the unbroken
    design over the whole wall, dot for dot at every seam.
 9. A nozzle that the report counts as rested fired no drop in that job.
@@ -45,8 +42,7 @@
 - The head may hang over the roll's ends, so the first and last rows are woven like any others.
 - The printer may hold the pattern, so long as every pass is sent and simulated.
 - A roll under 63 rows long isn't crossed by every nozzle, and the ones that miss it can't stop it.
-- `--dead`, `--weak` and `--clogged` can be repeated, and their lists add up. An empty list names no
-  nozzle. A nozzle that's both weak and dead is simply dead.
+- An empty list names no nozzle. A nozzle that's both weak and dead is simply dead.
 - A weak nozzle is rested unless it crosses the roll and has no teammate that's neither dead nor weak.
   So one that misses a short roll always counts as rested. One that's kept at work never does, even
   if its rows are blank or the roll is too narrow for its turn to come.
@@ -58,8 +54,6 @@
 - A P4 file with blanks after its rows is refused too if the rows start with what looks like a blank
   line, as when its header ends in CR LF. There's no telling which end has the spare bytes.
 - A spoiled roll's picture is still saved. A refused job leaves `--out` alone, and `--out` may not
-  be the pattern or a pipe.
-- `--out roll.pbm > roll.pbm` isn't refused. The picture replaces the report, and the exit code
-  doesn't say so.
+  be a pipe.
 - A job with `--out` that's stopped says that the picture wasn't saved, whatever else went wrong. One
   that gets the signal after the swap prints its report, and then ends by that signal.

@@ -31,7 +31,8 @@ the report gains a line after `passes`, which here is `weak nozzles rested: 8`.
     tmp/wallpaper patterns/ogee.pbm --weak 3,17,40-45
 
 If the four nozzles that cross one of the roll's rows are all weak or dead, nobody can take over. Those
-weak ones then keep working, so that the roll is still whole, and they aren't counted as rested.
+weak ones then all keep working, so that the roll is still whole. They aren't counted as rested, and the
+report doesn't name them.
 
 To paper a wall, give its size in dots. This prints one roll of eight strips for 4 m by 2.4 m, with
 blank gaps to cut along. They hang from left to right, sharing 1 cm at each seam, and every repeat is
@@ -57,12 +58,17 @@ The three nozzle lists can be repeated, and add up. Any other option is refused 
 even with the same value.
 
 It exits with 0 for a perfect roll, 1 for a spoiled one, 2 for a bad option or pattern, 3 if its
-output couldn't be written, and 4 if the job is refused.
+output couldn't be written, and 4 if the job is refused. It exits with 101 after a panic, which is a
+bug, or if `--help` couldn't be written, and with 102 if memory runs out, as a huge pattern can make it.
 
-### Stopping a save
-The picture is written to a hidden draft beside `--out`, and swapped in once it's whole. Ctrl-C, SIGTERM
-or SIGHUP at any time before the swap keeps the old file, removes the draft, says that the picture
-wasn't saved, prints no report, and ends the program by that signal.
+### Saving, and stopping a save
+The picture is written to a hidden draft beside `--out`, and swapped in once it's whole. `--out` can't
+be the pattern, but it can replace a file that the report is sent to, or that the pattern is piped from.
+If the disk fails just after the swap, "wasn't saved" may be said with the new picture in place.
+
+Ctrl-C, SIGTERM or SIGHUP at any time before the swap keeps the old file, removes the draft, says that
+the picture wasn't saved, prints no report, and ends the program by that signal. The swap takes about
+0.1 ms, and a signal is too late once it has begun.
 
 SIGKILL, a crash, a power cut, a second Ctrl-C or a disk that stalls for 5 seconds can leave the draft.
 The next save to that name removes all such drafts, and leaves those of saves that are still running.
@@ -74,7 +80,10 @@ But some can stay:
 Then wait until no save to that name is running, and delete them yourself. For roll.pbm they're
 `.roll.pbm.*.saving~`, in the same folder. If `--out` is a link, they go by the file that it leads to.
 
-### A pattern that changes
+### Reading a pattern
+A P4 file's rows start straight after the first blank that follows its height, even if they look like a
+comment.
+
 A pattern file has to read the same twice running, by a 64-bit checksum, and keep its size and time
 meanwhile. After three failed tries it's refused, with exit code 2. A writer that pauses halfway looks
 finished, so what it has written by then can still be printed. To rule that out, write a new file and
@@ -100,8 +109,12 @@ it has the design's dots. Only a row that gets misplaced or doubled ink is held 
 
 ## Speed and memory
 These were measured by hand, on one core of a shared machine whose times vary twofold. Printing
-takes time by the row, whatever the width, and saving goes at the disk's speed. Memory is about
-2.1 MB plus a bit for each dot of the pattern, however long the roll or large the wall.
+takes time by the row, whatever the width, and saving goes at the disk's speed. But clogs make a wide
+roll slower, since each spoiled row is drawn and compared. Memory is about 2.1 MB plus a bit for each
+dot of the pattern, however long the roll or large the wall.
+
+A 4 m wall takes seconds at most with overlaps of up to half a strip. With more, it needs so many strips
+that it can take minutes.
 
 With a drop or a wall, counting the dots also draws one repeat's height of each strip. A pattern under
 64 dots wide is then first widened, to be drawn a word at a time, which takes up to 24 bytes for each
@@ -150,8 +163,10 @@ is any that isn't in `--dead`, even a weak one.
   on top of another or off the paper, and no dead nozzle firings. A job that has started only exits with
   0 if its roll is perfect.
 - **The picture.** It's drawn in bands of 1,260 rows. In a band, each row is drawn once, in order, with
-  just the ink that's on it. It's saved to a hidden draft, and the save's last step only puts that in
-  the file's place once it's synced to the disk, and writes nothing after the sync.
+  just the ink that's on it. It's saved to a hidden draft, which only takes the file's place once it's
+  synced to the disk. The step that writes its last block does so before the sync.
+- **Stopping.** The draft only takes the file's place if the watch for signals, which lasts until the
+  sync has ended, reports none. That the watch sees every signal is only tested.
 - **Memory for saving.** Between writes, at most one block of the picture is kept waiting. A block is
   set to 128 KB.
 
@@ -169,15 +184,18 @@ is any that isn't in `--dead`, even a weak one.
   own, and a script compares full-size rolls and walls byte for byte with its own tiling.
 - That a job with no clogs ends as perfect. The driver, the simulator and the counts are each proved,
   but no claim joins the three.
-- Reading patterns, options and nozzle lists. That includes which options may go together, and that a
-  good job isn't turned away as bad input.
+- Reading patterns, options and nozzle lists. That includes which options may go together, that a
+  repeated one is refused, and that a good job isn't turned away as bad input.
+- That a pattern that's overwritten while it's read is printed as one whole version, or refused.
 - That teammates share the work evenly, to within one position in every 64 along a row. A test tries
   every mix of dead and weak nozzles in one team that can still print.
 - The report's text. That includes the number of rested nozzles, the dots landed in place, the place of
   the first flaw and the `result` line.
 - That a perfect roll exits with 0, and which code each failure has.
 - That the picture's header and every band reach the file, and that it's saved whole or not at all.
-- That Ctrl-C leaves no draft behind. Late in a very large wall's save, it can leave one (REVIEWS.md).
+- That a stopped job keeps the old picture, leaves no draft and says so. A test sends a signal before
+  each file operation, and others limit how long any stage computes without looking for one.
+- That a save removes the drafts of killed saves, and spares those of running ones.
 - That a whole job's memory stays flat. Tests print millions of rows, and walls of over 150,000
   strips, under a limit of 512 KB, with and without clogs. That leaves out reading the pattern and
   writing the file.

@@ -1,4 +1,5 @@
 # Reviews
+The four bugs below have been fixed, and the owner has settled each question. README.md has the answers.
 
 ## 2027-01-06, at bb0bcd9
 Two bugs, both against lines of NOTES.md. None in the weave, `--weak`, walls or the report.

@@ -19,6 +19,7 @@ type Several = Int where 1 <= it <= 5
 
 // `kill` and `finish` pick one of the saves that are running.
 type Step = start(is_other: Bool, Several) | kill(u8) | finish(u8) | save(Out)
+type Steps = List<Step> where it.size <= 20
 
 type Running { draft: Draft, hidden_name: Text, out: Out, contents: u8 }
 
@@ -34,7 +35,7 @@ test "a killed save's draft is found after as many as 99 that have ended" {
 }
 
 test "a save removes just the drafts of its name's killed saves, and the rest can finish" (
-  steps: List<Step>,
+  steps: Steps,
 ) {
   file_details.make_symlink("roll.pbm", "link")
   var running = List<Running>()

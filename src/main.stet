@@ -283,7 +283,7 @@ fn run_and_report(options: Options) -> job.Report fails Failure {
   report
 }
 
-fn main() -> u8 {
+pub fn main() -> u8 {
   // Once a job has started, the exit code is only 0 if it ends with a perfect roll.
   claim if result == 0 {
     run never failed and every run(_) returned report { report.is_perfect() }

@@ -9,62 +9,22 @@ import server/scenarios {
   CommandResult, check_all_or_nothing, main_host, read_file_bytes, remove_file, run_command,
   start_command, write_file,
 }
+import ./command { Expected, Loss, all_files, small_job, with_tool }
 
-fn with_tool(scene: fn()) {
-  scenarios.run(
-    main,
-    autostart: false,
-    files: [("steps.pbm", "P1\n# Steps\n3 2\n1 1 0\n0 0 1\n"), ("cut.pbm", "P1 3 2 110")],
-    scene,
-  )
-}
-
-const small_job = "steps.pbm --width 10 --length 4"
-
-const perfect_report = """
-  roll: 10 dots wide, 4 long
-  passes: 20
-  dots in the pattern: 20
-  dots landed in place: 20
-  dots missing: 0
-  stray dots: 0
-  drops on top of another: 0
-  drops off the paper: 0
-  dead nozzle firings: 0
-  result: perfect
-
-  """
+const small_report = Expected { roll: (10, 4), passes: 20, dots: 20 }
 
 test "dead nozzles make no difference to what lands" with scenarios {
   dead = each("", " --dead 62,125,188", " --dead 0-188", " --dead 62 --clogged 62")
   with_tool(() => {
-    expect run_command(small_job + dead) == CommandResult { stdout: perfect_report }
+    expect run_command(small_job + dead) == small_report.output()
   })
-}
-
-// The report of a perfect roll, after the lines that give its size.
-fn perfect_counts(passes: Str, dots: Str, rested: Int? = none) -> Text {
-  rested_line: Text = if rested is some(count) { "weak nozzles rested: {count}\n" } else { "" }
-  """
-    passes: {passes}
-    {rested_line}dots in the pattern: {dots}
-    dots landed in place: {dots}
-    dots missing: 0
-    stray dots: 0
-    drops on top of another: 0
-    drops off the paper: 0
-    dead nozzle firings: 0
-    result: perfect
-
-    """
 }
 
 test "a plain roll takes a drop of any size" with scenarios {
   with_tool(() => {
-    write_file("p.pbm", "P1\n5 3\n11101\n00100\n10000\n")
-    expect run_command("p.pbm --width 701 --length 4 --drop 72057594037927934")
-      == CommandResult { stdout: "roll: 701 dots wide, 4 long\n" + perfect_counts("20", "1,124") }
-    expect run_command("{small_job} --drop {1 << 56}") == CommandResult { stdout: perfect_report }
+    expect run_command("sprig.pbm --width 701 --length 4 --drop 72057594037927934")
+      == Expected { roll: (701, 4), passes: 20, dots: 1124 }.output()
+    expect run_command("{small_job} --drop {1 << 56}") == small_report.output()
   })
 }
 
@@ -76,10 +36,8 @@ fn picture_of(rows: [Str]) -> List<u8> {
 
 test "a wall is printed as strips with gaps between them" with scenarios {
   with_tool(() => {
-    write_file("p.pbm", "P1\n3 2\n110\n100\n")
-    sizes = "roll: 4 dots wide, 8 long\nwall: 10 dots wide, 2 high\nstrips: 3\n"
-    expect run_command("p.pbm --width 4 --wall 10x2 --gap 1 --out roll.pbm")
-      == CommandResult { stdout: sizes + perfect_counts("21", "11") }
+    expect run_command("wedge.pbm --width 4 --wall 10x2 --gap 1 --out roll.pbm")
+      == Expected { roll: (4, 8), wall: (10, 2), strips: 3, passes: 21, dots: 11 }.output()
     expect read_file_bytes("roll.pbm")
       == picture_of(["1101", "1001", "0000", "1011", "0010", "0000", "0100", "0100"])
   })
@@ -87,11 +45,9 @@ test "a wall is printed as strips with gaps between them" with scenarios {
 
 test "strips overlap, and a drop carries on across their seams" with scenarios {
   with_tool(() => {
-    write_file("p.pbm", "P1\n5 3\n11101\n00100\n10000\n")
     wall = "--width 8 --wall 20x2 --overlap 2 --gap 0 --drop 1"
-    sizes = "roll: 8 dots wide, 6 long\nwall: 20 dots wide, 2 high\nstrips: 3\n"
-    expect run_command("p.pbm {wall} --dead 3,17 --out roll.pbm")
-      == CommandResult { stdout: sizes + perfect_counts("21", "20") }
+    expect run_command("sprig.pbm {wall} --dead 3,17 --out roll.pbm")
+      == Expected { roll: (8, 6), wall: (20, 2), strips: 3, passes: 21, dots: 20 }.output()
     expect read_file_bytes("roll.pbm")
       == picture_of(["11101100", "00100111", "00000010", "11011000", "10011101", "00000100"])
   })
@@ -101,33 +57,32 @@ test "a wall of 4 m by 2.4 m takes eight standard strips" with scenarios {
   with_tool(() => {
     rows = "0001000 0011100 0111110 1111111 0111110 0011100 0001000 0000000 1000001 0000000"
     write_file("p.pbm", "P1 7 10 {rows}")
-    sizes = "roll: 6,260 dots wide, 227,850 long\nwall: 47,244 dots wide, 28,350 high\nstrips: 8\n"
+    report = Expected {
+      roll: (6260, 227_850),
+      wall: (47_244, 28_350),
+      strips: 8,
+      passes: 3637,
+      dots: 525_640_185,
+    }
+
     expect run_command("p.pbm --wall 47244x28350 --overlap 118 --drop 5 --dead 3,17,40,41,42")
-      == CommandResult { stdout: sizes + perfect_counts("3,637", "525,640,185") }
+      == report.output()
   })
 }
 
 test "a wall's first flaw is given by its place on the roll" with scenarios {
   with_tool(() => {
     write_file("p.pbm", "P1\n7 2\n0000011\n0000110\n")
-    stdout = """
-      roll: 4 dots wide, 216 long
-      wall: 11 dots wide, 70 high
-      strips: 3
-      passes: 24
-      dots in the pattern: 140
-      dots landed in place: 138
-      dots missing: 2
-      stray dots: 0
-      drops on top of another: 0
-      drops off the paper: 0
-      dead nozzle firings: 2
-      first flaw: row 73, x 1
-      result: spoiled
+    report = Expected {
+      roll: (4, 216),
+      wall: (11, 70),
+      strips: 3,
+      passes: 24,
+      dots: 140,
+      loss: Loss { dots: 2, row: 73, x: 1 },
+    }
 
-      """
-    expect run_command("p.pbm --width 4 --wall 11x70 --gap 3 --clogged 64")
-      == CommandResult { exit_code: 1, stdout }
+    expect run_command("p.pbm --width 4 --wall 11x70 --gap 3 --clogged 64") == report.output()
   })
 }
 
@@ -173,54 +128,40 @@ test "a row with no healthy nozzle is refused, and repeated lists add up" with s
 
 test "weak nozzles are rested, and each that isn't dead is counted once" with scenarios {
   with_tool(() => {
-    write_file("p.pbm", "P1\n3 2\n110\n100\n")
-    standard = "roll: 6,260 dots wide, 118,700 long\n"
-    expect run_command("p.pbm --weak 3,17,40-45")
-      == CommandResult { stdout: standard + perfect_counts("1,905", "371,590,350", rested: 8) }
+    expect run_command("wedge.pbm --weak 3,17,40-45")
+      == Expected { roll: (6260, 118_700), passes: 1905, rested: 8, dots: 371_590_350 }.output()
 
-    short = "roll: 9 dots wide, 2 long\n"
-    expect run_command("p.pbm --width 9 --length 2 --weak 5-9 --weak 8,62 --dead 9,10")
-      == CommandResult { stdout: short + perfect_counts("20", "9", rested: 5) }
-    expect run_command("p.pbm --width 9 --length 2 --weak ''")
-      == CommandResult { stdout: short + perfect_counts("20", "9", rested: 0) }
+    expect run_command("wedge.pbm --width 9 --length 2 --weak 5-9 --weak 8,62 --dead 9,10")
+      == Expected { roll: (9, 2), passes: 20, rested: 5, dots: 9 }.output()
+    expect run_command("wedge.pbm --width 9 --length 2 --weak ''")
+      == Expected { roll: (9, 2), passes: 20, rested: 0, dots: 9 }.output()
   })
 }
 
 test "a clogged nozzle that's being rested does no harm" with scenarios {
   with_tool(() => {
-    write_file("p.pbm", "P1\n1 1\n1\n")
-    stdout = "roll: 64 dots wide, 200 long\n" + perfect_counts("24", "12,800", rested: 1)
-    expect run_command("p.pbm --width 64 --length 200 --weak 70 --clogged 70")
-      == CommandResult { stdout }
+    expect run_command("solid.pbm --width 64 --length 200 --weak 70 --clogged 70")
+      == Expected { roll: (64, 200), passes: 24, rested: 1, dots: 12_800 }.output()
   })
 }
 
 test "a clogged teammate loses the extra dots that it was given too" with scenarios {
   with_tool(() => {
-    write_file("p.pbm", "P1\n1 1\n1\n")
-    stdout = """
-      roll: 64 dots wide, 41 long
-      passes: 21
-      weak nozzles rested: 1
-      dots in the pattern: 2,624
-      dots landed in place: 2,602
-      dots missing: 22
-      stray dots: 0
-      drops on top of another: 0
-      drops off the paper: 0
-      dead nozzle firings: 22
-      first flaw: row 40, x 0
-      result: spoiled
+    report = Expected {
+      roll: (64, 41),
+      passes: 21,
+      rested: 1,
+      dots: 2624,
+      loss: Loss { dots: 22, row: 40, x: 0 },
+    }
 
-      """
-    expect run_command("p.pbm --width 64 --length 41 --weak 70 --clogged 7")
-      == CommandResult { exit_code: 1, stdout }
+    expect run_command("solid.pbm --width 64 --length 41 --weak 70 --clogged 7") == report.output()
   })
 }
 
+// This report has every line that one can have, so it's spelled out.
 test "a team with a dead, a weak and a clogged nozzle prints a wall" with scenarios {
   with_tool(() => {
-    write_file("p.pbm", "P1\n5 3\n11101\n00100\n10000\n")
     wall = "--width 100 --wall 250x60 --overlap 10 --gap 5 --drop 1"
     stdout = """
       roll: 100 dots wide, 190 long
@@ -240,42 +181,37 @@ test "a team with a dead, a weak and a clogged nozzle prints a wall" with scenar
 
       """
     expect run_command(
-      "p.pbm {wall} --dead 196 --weak 7 --clogged 133{each("", " --out roll.pbm")}"
+      "sprig.pbm {wall} --dead 196 --weak 7 --clogged 133{each("", " --out roll.pbm")}"
     ) == CommandResult { exit_code: 1, stdout }
   })
 }
 
 test "weak nozzles that a row can't do without print it, and aren't counted" with scenarios {
   (length, nozzles, passes, rested) = each(
-    (41, "--weak 3,7,70,133,196", "21", 1),
-    (41, "--weak 3,7 --dead 70,133,196", "21", 1),
-    (40, "--weak 3,7 --dead 70,133,196", "21", 2),  // That team's first row is 40.
-    (63, "--weak 0-251", "21", 0),
-    (1, "--weak 0-251", "20", 248),
+    (41, "--weak 3,7,70,133,196", 21, 1),
+    (41, "--weak 3,7 --dead 70,133,196", 21, 1),
+    (40, "--weak 3,7 --dead 70,133,196", 21, 2),  // That team's first row is 40.
+    (63, "--weak 0-251", 21, 0),
+    (1, "--weak 0-251", 20, 248),
   )
 
   with_tool(() => {
-    write_file("p.pbm", "P1 1 1 1")
-    size = "roll: 8 dots wide, {length} long\n"
-    expect run_command("p.pbm --width 8 --length {length} {nozzles}")
-      == CommandResult { stdout: size + perfect_counts(passes, "{8 * length}", rested) }
+    expect run_command("solid.pbm --width 8 --length {length} {nozzles}")
+      == Expected { roll: (8, length), passes, rested, dots: 8 * length }.output()
   })
 }
 
 test "a team that's all weak or dead keeps working, while another's weak nozzle rests"
     with scenarios {
   with_tool(() => {
-    write_file("p.pbm", "P1\n1 1\n1\n")
-    stdout = "roll: 64 dots wide, 200 long\n" + perfect_counts("24", "12,800", rested: 1)
-    expect run_command("p.pbm --width 64 --length 200 --dead 70,133 --weak 3,7,196")
-      == CommandResult { stdout }
+    expect run_command("solid.pbm --width 64 --length 200 --dead 70,133 --weak 3,7,196")
+      == Expected { roll: (64, 200), passes: 24, rested: 1, dots: 12_800 }.output()
   })
 }
 
 test "a dead team is still refused, even if its nozzles are listed as weak" with scenarios {
   with_tool(() => {
-    write_file("p.pbm", "P1\n3 2\n110\n100\n")
-    refused = run_command("p.pbm --dead 7,70,133,196 --weak {each("3", "7,70,133,196")}")
+    refused = run_command("wedge.pbm --dead 7,70,133,196 --weak {each("3", "7,70,133,196")}")
     expect refused.exit_code == 4 and refused.stdout == "" and refused.stderr.contains("row 40")
   })
 }
@@ -334,25 +270,16 @@ test "an option that's given twice is refused by name, before anything is read o
 
 test "each of the three nozzle lists adds up" with scenarios {
   with_tool(() => {
-    write_file("p.pbm", "P1\n1 1\n1\n")
     lists = "--dead 70 --dead 3 --weak 133 --weak 4 --clogged 7 --clogged 70"
-    stdout = """
-      roll: 64 dots wide, 41 long
-      passes: 21
-      weak nozzles rested: 2
-      dots in the pattern: 2,624
-      dots landed in place: 2,592
-      dots missing: 32
-      stray dots: 0
-      drops on top of another: 0
-      drops off the paper: 0
-      dead nozzle firings: 32
-      first flaw: row 40, x 0
-      result: spoiled
+    report = Expected {
+      roll: (64, 41),
+      passes: 21,
+      rested: 2,
+      dots: 2624,
+      loss: Loss { dots: 32, row: 40, x: 0 },
+    }
 
-      """
-    expect run_command("p.pbm --width 64 --length 41 {lists}")
-      == CommandResult { exit_code: 1, stdout }
+    expect run_command("solid.pbm --width 64 --length 41 {lists}") == report.output()
   })
 }
 
@@ -480,11 +407,10 @@ test "the picture shows what landed, and not what should have" with scenarios {
 
 test "a saved picture can be printed as a pattern" with scenarios {
   with_tool(() => {
-    write_file("p.pbm", "P1\n3 2\n110\n100\n")
-    expect run_command("p.pbm --width 10 --length 3 --out roll.pbm")
-      == CommandResult { stdout: "roll: 10 dots wide, 3 long\n" + perfect_counts("20", "18") }
+    expect run_command("wedge.pbm --width 10 --length 3 --out roll.pbm")
+      == Expected { roll: (10, 3), passes: 20, dots: 18 }.output()
     expect run_command("roll.pbm --width 20 --length 6")
-      == CommandResult { stdout: "roll: 20 dots wide, 6 long\n" + perfect_counts("21", "72") }
+      == Expected { roll: (20, 6), passes: 21, dots: 72 }.output()
   })
 }
 
@@ -522,13 +448,6 @@ test "so is a picture of several blocks" with scenarios {
     write_file("roll.pbm", "an older picture")
     check_all_or_nothing("steps.pbm --width 65536 --length 33 --out roll.pbm")
   })
-}
-
-// The fake disk keeps a removed file, with no real name, until its folder is next synced.
-fn all_files() -> Map<Text, List<u8>> {
-  var files = main_host().edit_disk(disk => copy disk.files)
-  files.retain((name, _) => not name.starts_with("\u{0}"))
-  files
 }
 
 fn link_to_roll() {

@@ -101,6 +101,17 @@ test "a bad wall comes before a refusal, and leaves no picture" with scenarios {
   })
 }
 
+test "a wall that needs too long a roll comes before a missing pattern" with scenarios {
+  with_tool(() => {
+    expect run_command("missing.pbm --wall 6261x1 --gap 72057594037927935 --dead 0-251")
+      == CommandResult {
+        exit_code: 2,
+        stderr: "wallpaper: --wall would need a roll of over 2^56 rows, "
+          + "with this --overlap and --gap\n",
+      }
+  })
+}
+
 test "a plain roll is a standard one unless it's given a size" with scenarios {
   with_tool(() => {
     expect run_command("steps.pbm").stdout
@@ -209,6 +220,14 @@ test "a team that's all weak or dead keeps working, while another's weak nozzle 
   })
 }
 
+test "a dead team doesn't stop the widest roll, if it ends just before that team's first row"
+    with scenarios {
+  with_tool(() => {
+    expect run_command("wedge.pbm --width 65536 --length 40 --dead 7,70,133,196")
+      == Expected { roll: (65_536, 40), passes: 21, dots: 1_310_740 }.output()
+  })
+}
+
 test "a dead team is still refused, even if its nozzles are listed as weak" with scenarios {
   with_tool(() => {
     refused = run_command("wedge.pbm --dead 7,70,133,196 --weak {each("3", "7,70,133,196")}")
@@ -280,6 +299,16 @@ test "each of the three nozzle lists adds up" with scenarios {
     }
 
     expect run_command("solid.pbm --width 64 --length 41 {lists}") == report.output()
+  })
+}
+
+test "a P4 pattern whose header ends in CR LF is refused by name" with scenarios {
+  with_tool(() => {
+    write_file("p.pbm", "P4\r\n8 2\r\nA ")
+    expect run_command("p.pbm --width 8 --length 2") == CommandResult {
+      exit_code: 2,
+      stderr: "wallpaper: \"p.pbm\": it goes on after its last dot\n",
+    }
   })
 }
 
@@ -414,6 +443,27 @@ test "a saved picture can be printed as a pattern" with scenarios {
   })
 }
 
+test "a spoiled roll is saved with its stripe, and that picture prints perfectly" with scenarios {
+  with_tool(() => {
+    loss = Loss { dots: 16, row: 40, x: 0 }
+    expect run_command("solid.pbm --width 64 --length 41 --clogged 7 --out roll.pbm")
+      == Expected { roll: (64, 41), passes: 21, dots: 2624, loss }.output()
+    expect read_file_bytes("roll.pbm")
+      == concat(["P4\n64 41\n", List.filled(40 * 8, u8(0xff)), List.filled(8, u8(0b0111_0111))])
+    expect run_command("roll.pbm --width 65 --length 41")
+      == Expected { roll: (65, 41), passes: 21, dots: 2648 }.output()
+  })
+}
+
+test "a picture isn't saved over its pattern" with scenarios {
+  with_tool(() => {
+    untouched = all_files()
+    expect run_command("wedge.pbm --length 2 --out ./wedge.pbm")
+      == CommandResult { exit_code: 2, stderr: "wallpaper: --out would overwrite the pattern\n" }
+    expect all_files() == untouched
+  })
+}
+
 test "a refused job leaves no picture" with scenarios {
   with_tool(() => {
     expect run_command("{small_job} --dead 0-251 --out roll.pbm").exit_code == 4
@@ -421,10 +471,12 @@ test "a refused job leaves no picture" with scenarios {
   })
 }
 
-test "a picture that can't be saved exits with 3" with scenarios {
+test "a picture that can't be saved exits with 3, and writes nothing" with scenarios {
   with_tool(() => {
-    lost = run_command("{small_job} --out nowhere/roll.pbm")
+    untouched = all_files()
+    lost = run_command("{each(small_job, "wedge.pbm --length 2")} --out nowhere/roll.pbm")
     expect lost.exit_code == 3 and lost.stderr.contains("the picture wasn't saved")
+    expect lost.stdout == "" and all_files() == untouched
   })
 }
 

@@ -32,6 +32,21 @@ expect_text err 'row 40 has no healthy nozzle'
 expect_exit 2 "$PROGRAM" missing
 expect_text err 'no such file or folder'
 
+# A pattern can be piped in, and the bits that pad a P4 file's rows aren't dots.
+printf 'P4\n# padded\n5 2\nwA' | expect_exit 0 "$PROGRAM" /dev/stdin --width 12 --length 3
+diff - out <<REPORT
+roll: 12 dots wide, 3 long
+passes: 20
+dots in the pattern: 17
+dots landed in place: 17
+dots missing: 0
+stray dots: 0
+drops on top of another: 0
+drops off the paper: 0
+dead nozzle firings: 0
+result: perfect
+REPORT
+
 # A save keeps a file's mode, follows a link, and leaves nothing behind when it fails.
 mkdir saves
 echo old > saves/roll.pbm

@@ -1,6 +1,5 @@
-// The `wallpaper` command. Only this module and ./saving touch files or print.
+// The `wallpaper` command. Only this module prints.
 import cli
-import crc
 import io
 import sockets { Signals }
 import system
@@ -10,6 +9,7 @@ import ./head { Length, Nozzle, NozzleSet, Roll, Width }
 import ./job
 import ./nozzle_list { NozzleList }
 import ./pattern { Pattern }
+import ./pattern_file
 import ./pbm
 import ./plan { Plan }
 import ./saving
@@ -61,69 +61,10 @@ const spoiled_exit_code: u8 = 1
 
 data Failure { problem: Problem, message: Text }
 
-// A file that's rewritten while it's being read is tried again, up to this many times in all.
-const max_tries = 3
-
-// `see` is shown each piece of the file before it's decoded.
-fn decode(input: io.File, size: Size, see: fn([u8])) -> Pattern {
-  var decoder = pbm.Decoder(size)
-  input.read_with(piece => {
-    see(piece)
-    decoder.add(piece)
-  })
-
-  decoder.finish()
-}
-
-// Tells two readings apart, without holding either.
-data Digest { size: Size = 0, checksum: u64 = 0 }
-
-fn Digest.add(edit self, piece: [u8]) {
-  @size += piece.size
-  @checksum = crc.crc64(@checksum, piece)
-}
-
-type Reading = picture(Pattern) | damaged(pbm.Damage)
-
-// A file can be overwritten and keep its size and time, so it also has to read the same twice.
-// A mix of two good files can look damaged, so damage only counts if the file hasn't changed.
-fn decode_unchanged(input: io.File) -> Pattern {
-  reading = input.fail_if_changed(() => {
-    var first = Digest {}, second = Digest {}
-    decoded = Reading.picture(
-      decode(input, input.size(), piece => first.add(piece))
-    ) catch pbm.Damage(damage) {
-      :damaged(damage)
-    }
-
-    input.read_with(max_bytes: first.size, piece => second.add(piece))
-    if second != first { fail input.error(:changed) }
-    decoded
-  })
-
-  match take reading {
-    :picture(design) => design
-    :damaged(damage) => fail damage
-  }
-}
-
-fn read_pattern(path: Path) -> Pattern {
-  input = io.open(path)
-  if input.stat().kind is not :file {
-    return decode(input, 0, _ => {})
-  }
-
-  for _ in 1..max_tries {
-    return decode_unchanged(input) catch io.Error { reason: :changed | :busy, .. } { continue }
-  }
-
-  decode_unchanged(input)
-}
-
-fn read_design(file: cli.File) -> Pattern fails Failure | Stopped {
+fn read_pattern(file: cli.File) -> Pattern fails Failure | Stopped {
   claim if fails Failure { problem, .. } { problem is :bad_input }
 
-  read_pattern(file.path()) catch e {
+  pattern_file.load(file.path()) catch e {
     message = match e {
       io.Error(reason) => "{reason}"
       pbm.Damage(damage) => "\"{file.text()}\": {damage.message}"
@@ -201,7 +142,7 @@ fn run(options: Options) -> job.Report fails Failure | Stopped {
   claim before job.print_roll(plan, design, _, _) {
     are_strips_for(options, design.strips)
       and (if design.strips is some(strips) { plan.roll == strips.roll })
-      and any read_design(_) returned pattern {
+      and any read_pattern(_) returned pattern {
         every x: Size, y: Int {
           design.tiling.has_dot(x, y) == tiling.has_dropped_dot(pattern, options.drop, x, y)
         }
@@ -226,7 +167,7 @@ fn run(options: Options) -> job.Report fails Failure | Stopped {
   }
 
   strips = strips_for(options)
-  design = Frozen.of(Design(read_design(options.pattern), options.drop, strips))
+  design = Frozen.of(Design(read_pattern(options.pattern), options.drop, strips))
   roll = strips?.roll else Roll { width: options.width, length: options.length else default_length }
   plan = Plan(roll, nozzle_list.union(options.dead), nozzle_list.union(options.weak)) catch e {
     fail Failure { problem: :refused, message: "the job is refused: {e}" }

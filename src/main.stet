@@ -5,9 +5,11 @@ import sockets { Signals }
 import system
 import ./design { Design }
 import ./device { Printer }
-import ./head { Length, Nozzle, NozzleSet, Roll, Width }
+import ./failure as failures { Failure }
+import ./head { Nozzle, NozzleSet }
 import ./job
-import ./nozzle_list { NozzleList }
+import ./nozzle_list
+import ./options { Options }
 import ./pattern { Pattern }
 import ./pattern_file
 import ./pbm
@@ -15,51 +17,6 @@ import ./plan { Plan }
 import ./saving
 import ./stopping { Stopped }
 import ./tiling
-import ./wall as walls { Strips, Wall }
-
-const default_length = 118_700
-const default_gap = 150
-
-// Prints a repeating pattern on a simulated wallpaper printer, and reports what landed.
-data Options {
-  pattern: cli.File,          // one repeat of the design, as a PBM picture
-  width: Width = 6260,        // the dots across the roll
-  length: Length?,            // the rows along a plain roll, 118700 by default
-  drop: Size = 0,             // set each repeat this many rows lower than the one to its left
-  wall: Wall?,                // print strips that cover a wall of so many dots, as in 47244x28350
-  overlap: Size?,             // the dots that a wall's neighbouring strips share, 0 by default
-  gap: Size?,                 // the blank rows between a wall's strips, 150 by default
-  dead: List<NozzleList>,     // the dead nozzles, from 0 to 251, as in 3,17,40-45
-  weak: List<NozzleList>,     // weak nozzles, which are rested if a sound teammate can cover
-  clogged: List<NozzleList>,  // more dead nozzles, which the driver isn't told about
-  out: cli.File?,             // save what landed as a PBM picture
-}
-  where wall is none or length is none, "--length can't be used with --wall",
-    wall is not none or overlap is none, "--overlap needs --wall",
-    wall is not none or gap is none, "--gap needs --wall"
-
-Options is cli.Cli {
-  pattern as "PATTERN",
-  width as "--width DOTS",
-  length as "--length ROWS",
-  drop as "--drop ROWS",
-  wall as "--wall WIDTHxHEIGHT",
-  overlap as "--overlap DOTS",
-  gap as "--gap ROWS",
-  dead as "--dead LIST",
-  weak as "--weak LIST",
-  clogged as "--clogged LIST"
-}
-
-table Problem | exit_code: u8 {
-  bad_input   | 2
-  lost_output | 3
-  refused     | 4
-}
-
-const spoiled_exit_code: u8 = 1
-
-data Failure { problem: Problem, message: Text }
 
 fn read_pattern(file: cli.File) -> Pattern fails Failure | Stopped {
   claim if fails Failure { problem, .. } { problem is :bad_input }
@@ -89,58 +46,18 @@ fn print_and_save(plan: Plan, design: Frozen<Design>, clogged: NozzleSet, out: P
   report else panic("a save that succeeds has run its closure")
 }
 
-// This is none for a plain roll.
-fn strips_for(options: Options) -> Strips? fails Failure {
-  claim if succeeds { are_strips_for(options, result) }
-  claim if fails Failure { problem, .. } { problem is :bad_input }
-
-  wall = try options.wall
-  Strips(wall, options.width, options.overlap else 0, options.gap else default_gap) catch e {
-    message: Text = match e {
-      :overlap_too_wide =>
-        "--overlap must be 0 to {options.width - 1}, which is less than the width"
-      :roll_too_long => "--wall would need a roll of over 2^56 rows, with this --overlap and --gap"
-    }
-
-    fail Failure { problem: :bad_input, message }
-  }
-}
-
-spec fn are_strips_for(options: Options, chosen: Strips?) -> Bool {
-  strips = chosen else return options.wall is none
-  options.wall == strips.wall
-    and strips.roll.width == options.width
-    and strips.overlap == (options.overlap else 0)
-    and strips.gap == (options.gap else 150)
-}
-
-spec fn is_asked_for(options: Options, roll: Roll, dead: NozzleSet, weak: NozzleSet) -> Bool {
-  roll.width == options.width and is_length_for(options, roll.length) and every nozzle: Nozzle {
-    dead.has(nozzle) == nozzle_list.is_listed_in(options.dead, nozzle)
-      and weak.has(nozzle) == nozzle_list.is_listed_in(options.weak, nozzle)
-  }
-}
-
-spec fn is_length_for(options: Options, length: Int) -> Bool {
-  wall = options.wall else return length == (options.length else 118_700)
-  any count: Int {
-    walls.is_fewest(count, wall, options.width, options.overlap else 0)
-      and length == walls.rows_for(count, wall, options.gap else 150)
-  }
-}
-
 fn run(options: Options) -> job.Report fails Failure | Stopped {
   // The job is planned for the roll that was asked for, and for just the nozzles in the lists.
-  claim before Plan.new(roll, dead, weak) { is_asked_for(options, roll, dead, weak) }
+  claim before Plan.new(roll, dead, weak) { options.asks_for_plan(roll, dead, weak) }
   claim before job.print_roll(plan, _, clogged, _) {
-    is_asked_for(options, plan.roll, plan.dead, plan.weak) and every nozzle: Nozzle {
+    options.asks_for_plan(plan.roll, plan.dead, plan.weak) and every nozzle: Nozzle {
       clogged.has(nozzle) == nozzle_list.is_listed_in(options.clogged, nozzle)
     }
   }
 
   // What's printed is the pattern that was read, with the drop and on the wall that were asked for.
   claim before job.print_roll(plan, design, _, _) {
-    are_strips_for(options, design.strips)
+    options.asks_for_strips(design.strips)
       and (if design.strips is some(strips) { plan.roll == strips.roll })
       and any read_pattern(_) returned pattern {
         every x: Size, y: Int {
@@ -166,9 +83,9 @@ fn run(options: Options) -> job.Report fails Failure | Stopped {
     Plan.new failed _ and job.print_roll never called and saving.save never called
   }
 
-  strips = strips_for(options)
+  strips = options.strips()
   design = Frozen.of(Design(read_pattern(options.pattern), options.drop, strips))
-  roll = strips?.roll else Roll { width: options.width, length: options.length else default_length }
+  roll = strips?.roll else options.plain_roll()
   plan = Plan(roll, nozzle_list.union(options.dead), nozzle_list.union(options.weak)) catch e {
     fail Failure { problem: :refused, message: "the job is refused: {e}" }
   }
@@ -235,5 +152,5 @@ pub fn main() -> u8 {
     return io.report(e.problem.exit_code, "wallpaper: {system.unquoted_line(e.message)}")
   }
 
-  if report.is_perfect() { 0 } else { spoiled_exit_code }
+  if report.is_perfect() { 0 } else { failures.spoiled_exit_code }
 }

@@ -109,27 +109,32 @@ fn not_saved(reason: io.Error) -> Failure {
   Failure { problem: :lost_output, message: "the picture wasn't saved: {reason}" }
 }
 
+type Outcome = finished(job.Report) | failed(Failure) | stopped
+
+fn outcome_of(options: Options) -> Outcome {
+  Outcome.finished(run(options)) catch e {
+    match e {
+      Failure(failure) => :failed(failure)
+      Stopped(_) => :stopped
+    }
+  }
+}
+
 // With a picture to save, a signal fails the job at whatever stage it's in, and the program then
 // ends by that signal. With none there's nothing to clean up, so the signal ends it at once.
+// This is the outer of the two watches that ./stopping describes.
 fn run_until_signal(options: Options) -> job.Report fails Failure {
   out = options.out else return run(options) catch Stopped(_) { panic("no signal is caught") }
-  var report: job.Report? = none, failure: Failure? = none
-  received = stopping.watch(() => {
-    {
-      report = run(options)
-    } catch e {
-      if e is Failure(reason) { failure = reason }
-    }
-  })
-
-  // The signal can be the cause of any failure, as when it also ends whatever pipes the pattern in.
-  if received is some(signal) {
-    Signals.exit_with_signal(signal)
-    failure = not_saved(io.error(out.path(), :canceled))
+  (outcome, received) = stopping.watch(() => outcome_of(options))
+  if received is some(signal) { Signals.exit_with_signal(signal) }
+  match outcome {
+    // A signal that came after the swap leaves the report to be printed.
+    :finished(report) => report
+    // A signal can be the cause of any failure, as when it also ends whatever pipes the pattern in.
+    :failed(_) | :stopped if received is not none => fail not_saved(io.error(out.path(), :canceled))
+    :failed(failure) => fail failure
+    :stopped => panic("only a signal stops a job")
   }
-
-  // A signal that came after the swap leaves the report to be printed.
-  report else fail (failure else panic("only a signal stops a job"))
 }
 
 fn run_and_report(options: Options) -> job.Report fails Failure {

@@ -103,11 +103,11 @@ fn Draft.complete(edit self, path: Path, fill: fn(fn([u8]) fails io.Error) fails
   claim before Disk.publish(draft, _, _) { Disk.sync_yielding(draft, _) returned :done }
 
   // The old file is only replaced if no signal had come by the end of the sync.
-  claim before Disk.publish(_, _, _) { stopping.watch returned none }
+  claim before Disk.publish(_, _, _) { stopping.watch<()> returned (_, none) }
   claim before Disk.sync_yielding(_, _) { stopping.watch never returned _ }
 
   // A signal takes a moment to cancel the work, but one that has been sent is always returned.
-  received = stopping.watch(() => {
+  (_, received) = stopping.watch(() => {
     fill(bytes => @add(bytes) catch reason { fail io.error(path, reason) })
     @finish() catch reason { fail io.error(path, reason) }
   })

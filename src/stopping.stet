@@ -1,4 +1,9 @@
 // Lets Ctrl-C, SIGTERM or SIGHUP stop a job that has something to clean up.
+//
+// A job that saves a picture has two watches, one inside the other, and a signal reaches both:
+// - The outer one, in ./main, lasts for the whole job. It decides what's said and how the program
+//   ends. But it only tells of a signal once the job is over, too late to keep the old file.
+// - The inner one, in ./saving, ends just before the swap, and decides whether the swap is made.
 import sockets
 import tasks
 import unix
@@ -7,10 +12,10 @@ pub data Stopped {}
 
 const time_to_clean_up = 5s
 
-// Cancels `work` at a signal, and returns the signal if one came at any time before `work` ended.
-pub fn watch<E>(work: fn() fails E) -> unix.SignalKind? fails E {
-  (_, received) = sockets.until_signal([:int, :term, :hup], time_to_clean_up, work)
-  received
+// Cancels `work` at a signal. It returns the work's result, and the signal if one came at any time
+// before `work` ended.
+pub fn watch<R, E>(work: fn() -> R fails E) -> (R, unix.SignalKind?) fails E {
+  sockets.until_signal([:int, :term, :hup], time_to_clean_up, work)
 }
 
 // Work only learns of a signal when it waits, so a long computation has to ask.

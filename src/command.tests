@@ -1,4 +1,5 @@
-// Helpers for the tests that run the real main on a simulated machine.
+// Helpers for the tests that run the real main on a simulated machine. Those are filed by subject,
+// in the .tests files named rolls, nozzle_faults, options, pattern_file, pictures and main.
 import server/scenarios { CommandResult, main_host }
 import ./main
 
@@ -59,6 +60,7 @@ pub fn Expected.output(self) -> CommandResult {
 }
 
 pub const small_job = "steps.pbm --width 10 --length 4"
+pub const small_report = Expected { roll: (10, 4), passes: 20, dots: 20 }
 
 // The fake disk keeps a removed file, with no real name, until its folder is next synced.
 pub fn all_files() -> Map<Text, List<u8>> {

@@ -1,31 +1,15 @@
 import ./head { Roll }
-import ./model { Drop, Noise, PlainPrinter }
-
-fn drops_for(
-  design: Noise,
-  roll: Roll,
-  dead: NozzleSet,
-  weak: NozzleSet = NozzleSet {},
-) -> List<Drop> {
-  var driver = Driver(Plan(roll, dead, weak)), printer = PlainPrinter { width: roll.width, design }
-  with Printer = edit printer {
-    while not driver.is_done() { driver.print_pass() }
-  }
-
-  printer.drops
-}
+import ./model { Noise }
 
 // The drops are the design's dots, each once, and none came from a dead nozzle.
 fn is_exact(noise: Noise, roll: Roll, dead: NozzleSet) -> Bool {
-  drops = drops_for(noise, roll, dead)
+  drops = model.drops_for(:noise(noise), Plan(roll, dead))
   drops.map(drop => (drop.row, drop.x)).sorted() == noise.dots(roll)
     and drops.all(drop => drop.nozzle < 252 and not dead.has(drop.nozzle))
 }
 
 test "one row, worked by hand" {
-  solid = Noise { width: 1, height: 1, seed: 6 }
-  expect solid.has_dot(0, 0)
-  fired = drops_for(solid, Roll { width: 5, length: 1 }, model.set_of([125]))
+  fired = model.drops_for(:solid, Plan(Roll { width: 5, length: 1 }, model.set_of([125])))
 
   // Row 0's team is 62, 125, 188 and 251. The last reaches it first, and 62 covers for 125.
   expect fired.map(drop => (drop.nozzle, drop.x)) == [(251, 3), (188, 2), (62, 4), (62, 1), (62, 0)]
@@ -66,10 +50,10 @@ test "any weak nozzles fire only on rows that no sound one crosses" (
   })
 
   weak = NozzleSet.where_true(nozzle => chance.has_dot(nozzle, 1) or chance.has_dot(nozzle, 2))
-  drops = drops_for(noise, roll, dead, weak)
+  plan = Plan(roll, dead, weak)
+  drops = model.drops_for(:noise(noise), plan)
   expect drops.map(drop => (drop.row, drop.x)).sorted() == noise.dots(roll)
 
-  plan = Plan(roll, dead, weak)
   for nozzle in Set.of(drops.map(drop => drop.nozzle)) {
     expect not dead.has(nozzle) and not plan.rests(nozzle)
     team = [0, 63, 126, 189].map(offset => nozzle % 63 + offset)

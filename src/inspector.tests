@@ -67,7 +67,7 @@ test "one flaw is found in a band that's otherwise whole" {
 }
 
 test "the largest roll's dots are counted" {
-  solid = Design(model.draw(1, 1, (_, _) => true))
+  solid = model.solid_design()
   findings = Inspector(Roll { width: 65_536, length: 1 << 56 }, solid).findings()
   expect "{findings.wanted}" == "4722366482869645213696"
 }

@@ -1,5 +1,5 @@
 import tasks
-import ./model { Noise, PlainPrinter }
+import ./model { Noise }
 import ./wall { Wall }
 import ./weave
 
@@ -18,13 +18,8 @@ fn print(design: Frozen<Design>, plan: Plan, clogged: NozzleSet) -> (Report, Lis
 // The same, worked out from each drop that the plain printer follows.
 fn plain_print(noise: Noise, plan: Plan, clogged: NozzleSet) -> (Report, List<(Int, Int)>) {
   roll = plan.roll
-  var head_driver = Driver(plan), printer = PlainPrinter { width: roll.width, design: noise }
-  with Printer = edit printer {
-    while not head_driver.is_done() { head_driver.print_pass() }
-  }
-
   var inked = List<(Int, Int)>(), lost = List<(Int, Int)>()
-  for drop in printer.drops {
+  for drop in model.drops_for(:noise(noise), plan) {
     if clogged.has(drop.nozzle) {
       lost.push((drop.row, drop.x))
     } else {
@@ -141,8 +136,8 @@ test "clogs take just their own dots from a wall" (noise: Noise, drop: Size, clo
   expect hangs_as_the_design(noise, drop, strips, wanted)
 
   // A solid roll shows which positions the other nozzles reach.
-  (_, reached) = plain_print(Noise { width: 1, height: 1, seed: 6 }, plan, model.set_of(clogs))
-  is_reached = Set.of(reached)
+  landed = model.drops_for(:solid, plan).filter(fired => not clogs.has(fired.nozzle))
+  is_reached = Set.of(landed.map(fired => (fired.row, fired.x)))
   lost = wanted.filter(dot => not is_reached.has(dot))
   (report, inked) = print(design, plan, model.set_of(clogs))
   first_flaw = lost.first().map(((row, x)) => inspector.Position { row, x })
@@ -153,7 +148,7 @@ test "clogs take just their own dots from a wall" (noise: Noise, drop: Size, clo
 }
 
 test "a clog that the driver doesn't know of leaves stripes, and the report says so" {
-  solid = Frozen.of(Design(model.draw(1, 1, (_, _) => true)))
+  solid = model.solid_design()
   plan = Plan(Roll { width: 100, length: 127 }, NozzleSet {})
 
   // Nozzle 125 has every fourth dot of rows 0, 63 and 126, from x = 1.
@@ -191,12 +186,10 @@ test "any one kind of mistake spoils a roll, and has its own line" {
 // A job may hold a few bands' worth, which is far less than a byte for each row of these rolls.
 const memory_limit = 512 << 10
 
-test "a long roll fits in a little memory, whether or not it's spoiled or drawn" {
-  set_time_limit(120s)
-  (length, clogs) = each((4_000_000, List<Int>()), (1_000_000, [17, 80]))
+// Prints and draws a whole roll within that limit.
+fn check_in_little_memory(noise: Noise, drop: Size, roll: Roll, strips: Strips?, clogs: [Int]) {
   (report, picture_size) = tasks.isolated(limits: tasks.Limits { memory: memory_limit }, () => {
-    design = Noise { width: 8, height: 41, seed: 5 }.design()
-    plan = Plan(Roll { width: 8, length }, model.set_of([3]))
+    (design, plan) = (noise.design(drop, strips), Plan(roll, model.set_of([3])))
     var size = 0
     printed = print_roll(plan, design, model.set_of(clogs), paper => {
       paper.draw_band(rows => { size += rows.size })
@@ -205,7 +198,15 @@ test "a long roll fits in a little memory, whether or not it's spoiled or drawn"
     (printed, size)
   })
 
-  expect picture_size == length and report.is_perfect() == clogs.is_empty()
+  expect picture_size == roll.width.ceil_div(8) * roll.length
+  expect report.is_perfect() == clogs.is_empty()
+}
+
+test "a long roll fits in a little memory, whether or not it's spoiled or drawn" {
+  set_time_limit(120s)
+  (length, clogs) = each((4_000_000, List<Int>()), (1_000_000, [17, 80]))
+  noise = Noise { width: 8, height: 41, seed: 5 }
+  check_in_little_memory(noise, 0, Roll { width: 8, length }, none, clogs)
 }
 
 test "so does a wall, however tall or however many its strips" {
@@ -216,21 +217,6 @@ test "so does a wall, however tall or however many its strips" {
     (Wall { width: 1_000_000, height: 3 }, [17, 80]),
   )
 
-  strips = Strips(wall, 8, 2, 1)
-  (report, picture_size) = tasks.isolated(limits: tasks.Limits { memory: memory_limit }, () => {
-    design = Noise { width: 5, height: 41, seed: 5 }.design(20, strips)
-    var size = 0
-    printed = print_roll(
-      Plan(strips.roll, model.set_of([3])),
-      design,
-      model.set_of(clogs),
-      paper => {
-        paper.draw_band(rows => { size += rows.size })
-      },
-    )
-
-    (printed, size)
-  })
-
-  expect picture_size == strips.roll.length and report.is_perfect() == clogs.is_empty()
+  (noise, strips) = (Noise { width: 5, height: 41, seed: 5 }, Strips(wall, 8, 2, 1))
+  check_in_little_memory(noise, 20, strips.roll, strips, clogs)
 }

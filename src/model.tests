@@ -3,15 +3,27 @@
 // code.
 import ./design { Design }
 import ./device { Printer, Sweep }
+import ./driver { Driver }
 import ./head { NozzleSet, Roll }
 import ./pattern { Extent, Pattern }
+import ./plan { Plan }
 import ./wall { Strips }
 
 pub data Drop { nozzle: Int, x: Int, row: Int }
 
+// What the plain printer plays.
+pub type PlainDesign = solid | noise(Noise)
+
+fn PlainDesign.has_dot(self, x: Int, row: Int) -> Bool {
+  match self {
+    :solid => true
+    :noise(noise) => noise.has_dot(x, row)
+  }
+}
+
 pub data PlainPrinter {
   width: Int,
-  design: Noise,
+  design: PlainDesign,
   fed: Int = 0,
   is_on_left: Bool = true,
   drops: List<Drop> = [],
@@ -40,6 +52,16 @@ pub PlainPrinter is Printer {
   fn feed(edit self, rows: Size) { @fed += rows }
 }
 
+// Every drop that the real driver has the plain printer fire, in order.
+pub fn drops_for(design: PlainDesign, plan: Plan) -> List<Drop> {
+  var head_driver = Driver(plan), printer = PlainPrinter { width: plan.roll.width, design }
+  with Printer = edit printer {
+    while not head_driver.is_done() { head_driver.print_pass() }
+  }
+
+  printer.drops
+}
+
 // Makes a pattern by asking about each position in turn, a row at a time.
 pub fn draw<E>(width: Extent, height: Extent, has_dot: fn(Size, Size) -> Bool fails E) -> Pattern
     fails E {
@@ -53,6 +75,8 @@ pub fn draw<E>(width: Extent, height: Extent, has_dot: fn(Size, Size) -> Bool fa
 
   Pattern(width, height, rows) catch _ { panic("these tests send no signal") }
 }
+
+pub fn solid_design() -> Frozen<Design> { Frozen.of(Design(draw(1, 1, (_, _) => true))) }
 
 // A design with no symmetry, in which about half the positions have a dot.
 pub data Noise { width: NoiseSize, height: NoiseSize, seed: u8 }

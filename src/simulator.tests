@@ -50,7 +50,7 @@ fn compare(roll: Roll, dead: NozzleSet, feeds: [Feed], seed: u8) -> Outcome {
   noise = Noise { width: 1 + Int(seed) * 7 % 300, height: 11, seed }
   design = noise.design()
   var simulator = Simulator(roll, dead, design)
-  var plain = PlainPrinter { width: roll.width, design: noise }
+  var plain = PlainPrinter { width: roll.width, design: :noise(noise) }
   var rng = random.new(seed), picture = List<u8>()
   for pass in 0..=feeds.size {
     direction: Direction = if pass % 2 == 0 { :rightward } else { :leftward }
@@ -96,7 +96,7 @@ test "a sweep that's in register lands once, and is doubled if it's repeated" {
   roll = Roll { width: 70, length: 1300 }
   repeated = each(0, 1, 250, 251)
   var simulator = Simulator(roll, NozzleSet {}, noise.design()), picture = List<u8>()
-  var plain = PlainPrinter { width: roll.width, design: noise }
+  var plain = PlainPrinter { width: roll.width, design: :noise(noise) }
   for pass in 0..3 {
     direction = weave.direction_of(pass)
     delays: [head.Delay; 4] = if pass == 1 { [0, 11, 46, 57] } else { [57, 46, 11, 0] }
@@ -118,7 +118,7 @@ test "a sweep that's in register lands once, and is doubled if it's repeated" {
 }
 
 test "mishaps are counted past the largest Int" {
-  solid = Frozen.of(Design(model.draw(1, 1, (_, _) => true)))
+  solid = model.solid_design()
   most = Int.max_value()
   var simulator = Simulator(Roll { width: 1, length: 1 }, model.set_of([0]), solid)
   simulator.mishaps = Mishaps { doubled: most, spilled: most, misfired: most }
@@ -141,7 +141,7 @@ fn feed_and_sweep(rows: Size, orders: Sweep) {
 
 fn obeys(direction: Direction, fed: Size = 0) -> Bool {
   tasks.isolated(() => {
-    design = Frozen.of(Design(model.draw(1, 1, (_, _) => true)))
+    design = model.solid_design()
     with Printer = Simulator(Roll { width: 10, length: 10 }, NozzleSet {}, design) {
       Printer.feed(fed)
       Printer.sweep(Sweep { direction, first_row: 0, delays: [0; 4], turns: [0; 252] })

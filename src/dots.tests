@@ -22,7 +22,7 @@ test "a repeat of any width tiles a row" (noise: Noise, width: TestWidth) {
   expect tiles_like_the_plain_row(noise, width)
 }
 
-test "repeats and rows that end at the edges of a byte or a word" {
+test "a repeat tiles a row when either ends at the edge of a byte or a word" {
   noise = Noise { width: each(1, 7, 8, 9, 63, 64, 65, 127, 130), height: 1, seed: 6 }
   expect tiles_like_the_plain_row(noise, each(1, 8, 30, 63, 64, 65, 128, 129, 1100))
 }
@@ -50,7 +50,7 @@ test "any part of a row is pasted anywhere" (noise: Noise, from: u8, width: Test
   expect pastes_like_the_plain_row(noise, from, width, at)
 }
 
-test "pastes that start and end at the edges of a byte or a word" {
+test "a paste can start and end at the edges of a byte or a word" {
   noise = Noise { width: each(1, 8, 64, 65, 72, 73, 200), height: 1, seed: 6 }
   expect pastes_like_the_plain_row(noise, each(0, 1, 7, 8, 63, 64), 128, each(0, 1, 63, 64, 127))
 }

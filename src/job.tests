@@ -44,16 +44,21 @@ test "the paper has the design on it" (noise: Noise, width: TestWidth, length: T
   expect is_printed_perfectly(noise, Roll { width, length }, dead)
 }
 
-test "so it does with any drop" (noise: Noise, width: TestWidth, length: TestLength, drop: Size) {
+test "the paper has the design on it, with any drop" (
+  noise: Noise,
+  width: TestWidth,
+  length: TestLength,
+  drop: Size,
+) {
   expect is_printed_perfectly(noise, Roll { width, length }, model.set_of([3, 17, 80]), drop)
 }
 
-test "a roll of several bands, with a small repeat or a full-width one" {
+test "a roll of several bands is perfect, with a small repeat or a full-width one" {
   noise = Noise { width: each(7, 20), height: 41, seed: 5 }
   expect is_printed_perfectly(noise, Roll { width: 20, length: 5100 }, model.set_of([0, 63, 251]))
 }
 
-test "a drop on a roll of several bands, with a small repeat or a full-width one" {
+test "a drop carries on over several bands, with a small repeat or a full-width one" {
   noise = Noise { width: each(7, 20), height: 41, seed: 5 }
   expect is_printed_perfectly(noise, Roll { width: 20, length: 2600 }, NozzleSet {}, each(20, 41))
 }
@@ -69,7 +74,7 @@ test "any clogs do what they would on the plain printer" (
     == plain_print(noise, plan, model.set_of(clogs))
 }
 
-test "so do clogs on a roll that's longer than the head" {
+test "clogs on a roll that's longer than the head do what they would on the plain printer" {
   noise = Noise { width: 9, height: 41, seed: 8 }
   plan = Plan(Roll { width: 9, length: each(2519, 2520, 2521) }, model.set_of([3, 17, 80]))
   clogged = model.set_of([0, 3, 143, 251])
@@ -122,7 +127,7 @@ test "any wall's strips hang as the design, with no ink between them or past the
   expect is_wall_printed_perfectly(noise, drop, strips, dead)
 }
 
-test "strips and gaps of more than a band, with a small repeat or a full-width one" {
+test "strips and gaps can be longer than a band, with a small repeat or a full-width one" {
   noise = Noise { width: each(7, 64), height: 41, seed: 5 }
   (height, gap) = each((1300, 0), (50, 2600))
   strips = Strips(Wall { width: 150, height }, 64, 3, gap)
@@ -209,7 +214,7 @@ test "a long roll fits in a little memory, whether or not it's spoiled or drawn"
   check_in_little_memory(noise, 0, Roll { width: 8, length }, none, clogs)
 }
 
-test "so does a wall, however tall or however many its strips" {
+test "a wall fits in a little memory, however tall or however many its strips" {
   set_time_limit(120s)
   (wall, clogs) = each<(Wall, List<Int>)>(
     (Wall { width: 20, height: 700_000 }, []),

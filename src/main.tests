@@ -102,7 +102,7 @@ test "no stage of a roll goes on for long without looking for a signal"
   expect is_always_stoppable(width, height, drop, Roll { width: 1, length: 400_000 }, none)
 }
 
-test "nor does any stage of a wall, however its rows are split into strips"
+test "no stage of a wall goes on for long without looking for a signal, however many its strips"
     with Fs, Disk, FileInfo, FileControl = FakeDisk.new() {
   count = each(1, 100, 1000, 400_000)
   strips = Strips(Wall { width: count, height: 400_000 / count }, 1, 0, 0)

@@ -37,12 +37,12 @@ pub fn union(lists: [NozzleList]) -> NozzleSet {
   NozzleSet.where_true(nozzle => lists.any(list => list.nozzles.has(nozzle)))
 }
 
-test "numbers and ranges, in any order" {
+test "a nozzle list has numbers and ranges, in any order" {
   expect NozzleList.read("251, 3,40-42,0,3,7-7")?.text() == "0,3,7,40,41,42,251"
   expect NozzleList.read("")?.text() == ""
 }
 
-test "anything else is refused" {
+test "a nozzle list that's malformed or out of range is refused" {
   bad = each("252", "-1", "1-252", "5-4", "1-", "1,,2", "1,", "1-2-3", "1 2", "x", "9".repeat(30))
   expect NozzleList.read(bad) is none
 }

@@ -22,7 +22,7 @@ fn rows_of(input: [u8]) -> List<List<u8>> {
   List.filled_by(picture.height, row => copy picture.row(row))
 }
 
-test "both kinds of file, worked by hand" {
+test "P1 and P4 files are read, worked by hand" {
   expect rows_of("P1\n3 2\n1 1 0\n0 0 1\n") == [[0xc0], [0x20]]
   expect rows_of("P1 # a comment\r3#another\n2#and one more\n110 # here too\n001")
     == [[0xc0], [0x20]]
@@ -138,7 +138,10 @@ fn plain_file(noise: Noise, gap: Str, line_break: Str, dots_per_line: Int) -> Li
   text.into_bytes()
 }
 
-test "P1 files in any layout, and damaged anywhere" (width: model.NoiseSize, seed: u16) {
+test "a P1 file in any layout, damaged anywhere, is judged as the plain reader judges it" (
+  width: model.NoiseSize,
+  seed: u16,
+) {
   var rng = random.new(seed)
   noise = Noise { width, height: 1 + rng.below(5), seed: u8.wrap(seed) }
   gap = ["", "", " ", " ", "\t\u{b}\u{c}"][rng.below(5)]

@@ -78,7 +78,7 @@ test "whatever fails, the picture is the old one or the new one" with scenarios 
   })
 }
 
-test "so is a picture of several blocks" with scenarios {
+test "whatever fails, a picture of several blocks is the old one or the new one" with scenarios {
   with_tool(() => {
     write_file("roll.pbm", "an older picture")
     check_all_or_nothing("steps.pbm --width 65536 --length 33 --out roll.pbm")

@@ -42,13 +42,13 @@ test "a weak nozzle's share goes to the teammates that are neither dead nor weak
   expect loads([70], weak: [7, 70, 196]) == [0, 0, 64, 0]
 }
 
-test "with no such teammate, the weak nozzles share the work as if they were sound" {
+test "weak nozzles with no sound teammate share the work as if they were sound" {
   expect loads([], weak: [7, 70, 133, 196]) == [16, 16, 16, 16]
   expect loads([70], weak: [7, 133, 196]) == [22, 0, 21, 21]
   expect loads([7, 70, 196], weak: [133]) == [0, 0, 64, 0]
 }
 
-test "they're only rested on a roll that ends before their first row" {
+test "weak nozzles with no sound teammate only rest on a roll that ends before their first row" {
   (dead, weak) = ([70], [3, 7, 70, 133, 196])
   expect rested_by(plan_for(each(1, 40), dead, weak)) == [3, 7, 133, 196]
   expect rested_by(plan_for(each(41, 63, 1 << 56), dead, weak)) == [3]

@@ -33,7 +33,7 @@ test "any stretch of any row is drawn" (
   expect draws_like_the_model(noise, drop, left, y, width)
 }
 
-test "repeats that end at the edges of a word, with the largest drops and the farthest starts" {
+test "repeats that end at a word's edge are drawn, with the largest drops and the farthest starts" {
   noise = Noise { width: each(1, 7, 32, 63, 64, 65), height: 11, seed: 3 }
   expect draws_like_the_model(noise, each(0, 1, 1 << 56), each(0, 63, (1 << 56) - 1), 5, 200)
 }
@@ -59,7 +59,7 @@ test "a rectangle's dots are counted" (
   expect Tiling(short.pattern(), drop).count_in(left, width, height) == count
 }
 
-test "so are those of the largest" {
+test "the largest rectangle's dots are counted" {
   tiling = Tiling(model.draw(1, 2, (_, row) => row == 0), 1)
   expect tiling.count_in(1, 65_536, 1 << 56) == i128(1 << 56) * 32_768
 }

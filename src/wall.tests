@@ -5,7 +5,7 @@ test "a wall is two numbers with an x between them" {
   expect Wall.read("1x72057594037927936") == Wall { width: 1, height: 1 << 56 }
 }
 
-test "anything else is refused" {
+test "a wall that's malformed or out of range is refused" {
   malformed = ["", "10", "x", "10x", "x2", "10X2", "10x2x3", "10 x2", "+10x2", "10x-2", "1.5x2"]
   out_of_range = [
     "0x2", "10x0", "72057594037927937x1", "1x72057594037927937", "1x18446744073709551617",

@@ -1,5 +1,10 @@
-// Saves a large file whole or not at all, by the same steps as `io.save_with`. It's quicker, since
-// it asks for the disk's space ahead, and writes aligned blocks from where the bytes already are.
+// Saves a large file whole or not at all, by writing a hidden draft and then swapping it in.
+// `io.save_with` takes the same steps, but the program depends on three more things:
+// - Stopping. The old file is kept if a signal comes at any time before the swap, even in the sync.
+// - Cleanup. A save removes the drafts of all of its name's killed saves, and not just the first's.
+// - Speed. It asks for the disk's space ahead, and writes aligned blocks from where the bytes are.
+part abandoned_drafts
+
 import file_details
 import io
 import system { Disk, FsError, OpenFile }
@@ -26,7 +31,7 @@ pub fn save(path: Path, size: Int, fill: fn(fn([u8]) fails io.Error) fails io.Er
     fails io.Error | Stopped {
   // The library knows what to do about a device, and what to say of a bad path.
   var draft = Draft.start(path, size) else return io.save_with(path, fill)
-  draft.complete(path, fill) catch e {
+  draft.fill_and_swap_in(path, fill) catch e {
     // The program can't end while a sync is under way, and this leaves that nothing to write.
     if Disk.unlink(draft.file) is :done { _ = Disk.resize(draft.file, 0) }
     fail e
@@ -43,62 +48,30 @@ fn Draft.start(given: Path, size: Int) -> Draft? {
   path = file_details.resolve_link(given) catch _ { return none }
   old_file = io.stat_no_follow(path) catch _ { return none }
   if old_file is some(stat) and stat.kind is not :file { return none }
+  if is_among_devices(path) { return none }
+
+  // "roll.pbm/" and "roll.pbm/." ask for a folder, so neither may replace the file roll.pbm.
+  // `Path.name` gives none for the second, but would overlook the first's slash.
+  if path.display().ends_with("/") { return none }
   name = try path.name()
-  spelled = path.display()
-  is_device = spelled.starts_with("/dev/") and not spelled.starts_with("/dev/shm/")
-  if is_device or spelled.ends_with("/") or spelled.ends_with("/.") { return none }
   :ok(folder) = Disk.open_to_change(:path(path)) else return none
   :ok(file) = Disk.draft(folder, name.bytes, :writable, none) else return none
   remove_abandoned_drafts(folder, name.bytes, file)
   Draft { folder, file, size }
 }
 
-// A new draft takes the lowest number that no running save has, and the library removes any killed
-// save's draft that had it. So holding spare drafts, up to the last number that's taken, removes
-// them all, and leaves it to the library's locks to tell which those are.
-fn remove_abandoned_drafts(folder: OpenFile, name: [u8], own: OpenFile) {
-  first = name_of(own) else return
-  last = last_number(folder, first)
-  var spares = List<OpenFile>(), reached = first.number
-  while reached < last and tasks.yield_now() {
-    :ok(spare) = Disk.draft(folder, name, :writable, none) else break
-    reached = name_of(spare)?.number else last
-    spares.push(spare)
-  }
-
-  for spare in spares { _ = Disk.unlink(spare) }
+// No draft belongs in /dev, even for a free name. But /dev/shm is an ordinary folder, in memory.
+// The library draws the same line.
+fn is_among_devices(path: Path) -> Bool {
+  spelled = path.display()
+  spelled.starts_with("/dev/") and not spelled.starts_with("/dev/shm/")
 }
 
-// A name's first draft is .NAME.HASH.saving~, its second is .NAME.HASH-2.saving~, and so on.
-data DraftName { stem: Text, number: Int }
-
-const draft_ending = ".saving~"
-
-fn name_of(draft: OpenFile) -> DraftName? {
-  :ok(path) = FileInfo.real_path_of(draft) else return none
-  (_, some(name)) = (try path.strip_suffix(draft_ending)).cut_last('/') else return none
-  (start, some(tag)) = name.cut_last('.') else return none
-  (hash, digits) = tag.cut('-')
-  DraftName { stem: "{start}.{hash}", number: try (digits else "1").to_int() }
-}
-
-// Saves that have ended leave unused numbers, but only this many if as many ran at once.
-const longest_gap = 100
-
-// The program's limits don't let it list the folder, so it tries the numbers in turn.
-fn last_number(folder: OpenFile, first: DraftName) -> Int {
-  var last = first.number, number = first.number
-  while number < last + longest_gap {
-    number += 1
-    name = system.raw_name_bytes("{first.stem}-{number}{draft_ending}")
-    if FileInfo.stat(folder.entry(name), false) is :ok(_) { last = number }
-  }
-
-  last
-}
-
-fn Draft.complete(edit self, path: Path, fill: fn(fn([u8]) fails io.Error) fails io.Error | Stopped)
-    fails io.Error | Stopped {
+fn Draft.fill_and_swap_in(
+  edit self,
+  path: Path,
+  fill: fn(fn([u8]) fails io.Error) fails io.Error | Stopped,
+) fails io.Error | Stopped {
   // A power cut can't leave a picture that's only partly on the disk.
   claim before Disk.publish(draft, _, _) { Disk.sync_yielding(draft, _) returned :done }
 
@@ -106,14 +79,16 @@ fn Draft.complete(edit self, path: Path, fill: fn(fn([u8]) fails io.Error) fails
   claim before Disk.publish(_, _, _) { stopping.watch<()> returned (_, none) }
   claim before Disk.sync_yielding(_, _) { stopping.watch never returned _ }
 
-  // A signal takes a moment to cancel the work, but one that has been sent is always returned.
+  // The watch in ./main isn't enough, since a signal takes a moment to cancel the work, and the
+  // swap could come in that moment. But a watch that ends always returns a signal that has been
+  // sent.
   (_, received) = stopping.watch(() => {
     fill(bytes => @add(bytes) catch reason { fail io.error(path, reason) })
-    @finish() catch reason { fail io.error(path, reason) }
+    @flush_and_sync() catch reason { fail io.error(path, reason) }
   })
 
   if received is not none { fail Stopped {} }
-  @publish() catch reason { fail io.error(path, reason) }
+  @swap_in() catch reason { fail io.error(path, reason) }
 }
 
 fn Draft.add(edit self, bytes: [u8]) fails FsError {
@@ -144,7 +119,7 @@ fn Draft.write_block(self, block: [u8]) fails FsError {
   @file.write_at(@written, block)
 }
 
-fn Draft.finish(self) fails FsError {
+fn Draft.flush_and_sync(self) fails FsError {
   // The sync comes after the last write, so a power cut can't leave a picture with its end missing.
   claim before OpenFile.write_at(_, _, _) { Disk.sync_yielding never called }
 
@@ -158,7 +133,7 @@ fn Draft.finish(self) fails FsError {
   }
 }
 
-fn Draft.publish(self) fails FsError {
+fn Draft.swap_in(self) fails FsError {
   match Disk.publish(@file, false, false) {
     :done => {}
     :failed(reason) => fail reason

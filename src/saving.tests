@@ -53,7 +53,7 @@ test "a save removes just the drafts of its name's killed saves, and the rest ca
         var job = running.remove(Int(pick) % running.size)
         path = path_of(job.out)
         contents = job.contents
-        job.draft.complete(path, add => add([contents]))
+        job.draft.fill_and_swap_in(path, add => add([contents]))
         expect io.read(path) == [contents]
       }
       :save(out) => {

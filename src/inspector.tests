@@ -26,11 +26,11 @@ fn matches_plain_count(noise: Noise, width: TestWidth, flips: [(Int, Int)]) -> B
   inspector.findings() == plain
 }
 
-test "a good roll has no flaws, whatever the design's width" {
+test "a good roll has no flaws, whatever the pattern's width" {
   expect matches_plain_count(Noise { width: each(1..=200), height: 2, seed: 3 }, 450, [])
 }
 
-test "a design may be as wide as the roll, or wider" {
+test "a pattern may be as wide as the roll, or wider" {
   noise = Noise { width: each(64, 65, 128, 300), height: 2, seed: 4 }
   expect matches_plain_count(noise, each(1, 63, 64, 65, 128), [(2, 0)])
 }
@@ -45,7 +45,7 @@ test "one flaw is found in a band that's otherwise whole" {
   noise = Noise { width: 13, height: 7, seed: 2 }
   (flawed_row, is_stray) = (each(0, 4, 5, 1254, 1255, 1259), each(false, true))
   x = List.filled_by(13, i => i).first_where(i => noise.has_dot(i, flawed_row) != is_stray)
-    else panic("each row of this design has a dot and a gap")
+    else panic("each row of this pattern has a dot and a gap")
   design = noise.design()
   roll = Roll { width: 13, length: 1260 }
   var paper = Paper(roll, design)

@@ -78,7 +78,7 @@ pub fn draw<E>(width: Extent, height: Extent, has_dot: fn(Size, Size) -> Bool fa
 
 pub fn solid_design() -> Frozen<Design> { Frozen.of(Design(draw(1, 1, (_, _) => true))) }
 
-// A design with no symmetry, in which about half the positions have a dot.
+// A pattern with no symmetry, in which about half the positions have a dot.
 pub data Noise { width: NoiseSize, height: NoiseSize, seed: u8 }
 pub type NoiseSize = Int where 1 <= it <= 300
 

@@ -1,4 +1,6 @@
-// One repeat of the wallpaper's design, which tiles the roll from its first row and its left edge.
+// A *pattern* is the picture that's repeated. With a drop it makes a *tiling* (./tiling), and laid
+// along a roll, whole or as a wall's strips, that makes a *design* (./design). In this module the
+// pattern repeats with no drop, from the roll's first row and its left edge.
 part proofs/pattern
 
 import ./dots
@@ -22,7 +24,7 @@ pub spec fn row_of(rows: [u8], width: Extent, row: Int) -> [u8] {
   }
 }
 
-// Whether the design, repeated across and along the roll, has a dot here.
+// Whether the pattern, repeated across and along the roll, has a dot here.
 pub spec fn Pattern.has_dot(self, x: Int, row: Int) -> Bool {
   dots.dot_at(row_of(@rows, @width, row.floor_mod(@height)), x % @width)
 }
@@ -64,7 +66,7 @@ pub fn Pattern.new(width: Extent, height: Extent, take rows: List<u8>) -> Patter
   Pattern { width, height, rows: trimmed }
 }
 
-// One repeat of what belongs in a row of the roll. The design goes on before row 0 too.
+// One repeat of what belongs in a row of the roll. The pattern goes on before row 0 too.
 pub fn Pattern.row(self, row: Int) -> [u8] {
   claim result == row_of(@rows, @width, row.floor_mod(@height))
   claim every x: Size { dots.dot_at(result, x) == (x < @width and @has_dot(x, row)) }
@@ -79,7 +81,7 @@ pub fn Pattern.row(self, row: Int) -> [u8] {
   @rows.chunk(index, dots.bytes_for(@width))
 }
 
-// As many of the `count` rows from this one as come before the design starts again.
+// As many of the `count` rows from this one as come before the pattern starts again.
 pub fn Pattern.rows_from(self, row: Size, count: Size) -> [u8] {
   spec taken = min(count, @height - row % @height)
   claim result.size == taken * dots.bytes_for(@width)
@@ -135,7 +137,7 @@ pub fn Pattern.count_on(self, roll: head.Roll) -> head.Tally {
   total
 }
 
-// Fills a padded row with all that belongs in it.
+// Fills a padded row with copies of one of the pattern's.
 pub fn Pattern.tile(self, row: Int, width: Extent, edit tiled: [u8]) {
   claim every x: Size { dots.dot_at(tiled, x) == (x < width and @has_dot(x, row)) }
 

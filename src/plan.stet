@@ -1,8 +1,19 @@
 // Which nozzle prints each dot of a roll.
 //
-// The four nozzles of a team take turns along their row. An *idle* nozzle is one that's dead, or
-// weak and being rested. Its turns are dealt out evenly to its working teammates, who also keep
-// their own.
+// The four nozzles of a team take turns along their row. An idle nozzle's turns are dealt out
+// evenly to its working teammates, who also keep their own.
+//
+// The whole program uses these words for a nozzle:
+//
+//     dead      It's in --dead. It gives no ink, and the driver knows that.
+//     weak      It's in --weak. It gives ink, unless it's dead or clogged too.
+//     clogged   It's in --clogged. It gives no ink, but the driver and its plan aren't told.
+//     healthy   It isn't dead. A job is refused if a row has no healthy nozzle.
+//     sound     It's neither dead nor weak, so it can cover for a weak teammate.
+//     rested    It's weak but not dead, and it has a sound teammate or never crosses the roll.
+//     idle      It's dead or rested, so it gets no turns.
+//     working   It isn't idle.
+//     blocked   It's dead or clogged, which is all that the simulator knows of it.
 import masks
 import ./head { Nozzle, NozzleSet, Roll, Turns }
 import ./weave { Team }
@@ -18,7 +29,7 @@ pub type Plan {
   pub readonly turns: [Turns; head.nozzle_count],
 }
   claim every row in 0..min(@roll.length, weave.advance) {
-    has_working_nozzle(@idle, weave.team_for_row(row))
+    has_member_outside(@idle, weave.team_for_row(row))
   }
   claim every nozzle in 0..head.nozzle_count { are_turns_of(@turns[nozzle], @idle, nozzle) }
   claim every nozzle: Nozzle {
@@ -69,12 +80,12 @@ pub fn Plan.new(roll: Roll, dead: NozzleSet, weak: NozzleSet = NozzleSet {}) -> 
 
   // After one advance, the teams come round again in the same order.
   for row in 0..min(roll.length, weave.advance) {
-    if not has_working_nozzle(dead, weave.team_for_row(row)) { fail UnprintableRow { row } }
+    if not has_member_outside(dead, weave.team_for_row(row)) { fail UnprintableRow { row } }
   }
 
   idle = idle_nozzles(roll, dead, weak)
   prove every row in 0..min(roll.length, weave.advance) {
-    has_working_nozzle(idle, weave.team_for_row(row))
+    has_member_outside(idle, weave.team_for_row(row))
   } by {
     resting_leaves_a_worker(roll, dead, weak, idle, row)
   }
@@ -92,10 +103,11 @@ fn idle_nozzles(roll: Roll, dead: NozzleSet, weak: NozzleSet) -> NozzleSet {
     result.has(nozzle) == (dead.has(nozzle) or is_to_rest(roll, dead, weak, nozzle))
   }
 
-  ailing = NozzleSet.where_true(nozzle => dead.has(nozzle) or weak.has(nozzle))
+  dead_or_weak = NozzleSet.where_true(nozzle => dead.has(nozzle) or weak.has(nozzle))
   NozzleSet.where_true(nozzle => {
     team = weave.team_of(nozzle)
-    can_rest = has_working_nozzle(ailing, team) or weave.first_row_of(team) >= roll.length
+    has_sound_member = has_member_outside(dead_or_weak, team)
+    can_rest = has_sound_member or weave.first_row_of(team) >= roll.length
     dead.has(nozzle) or (weak.has(nozzle) and can_rest)
   })
 }
@@ -118,8 +130,8 @@ fn turns_of(idle: NozzleSet, nozzle: Nozzle) -> Turns {
   masks.bitmask_x64(x => owner(idle, weave.team_of(nozzle), x) == nozzle)
 }
 
-fn has_working_nozzle(idle: NozzleSet, team: Team) -> Bool {
-  any seat in 0..weave.team_size { not idle.has(weave.member(team, seat)) }
+fn has_member_outside(nozzles: NozzleSet, team: Team) -> Bool {
+  any seat in 0..weave.team_size { not nozzles.has(weave.member(team, seat)) }
 }
 
 fn working_members(idle: NozzleSet, team: Team) -> List<Nozzle> {
@@ -135,7 +147,7 @@ fn working_members(idle: NozzleSet, team: Team) -> List<Nozzle> {
 // The nozzle that prints the dot at x in a team's rows, or none if the whole team is idle.
 fn owner(idle: NozzleSet, team: Team, x: Size) -> Nozzle? {
   claim if result is some(nozzle) { weave.team_of(nozzle) == team and not idle.has(nozzle) }
-  claim (result is not none) == has_working_nozzle(idle, team)
+  claim (result is not none) == has_member_outside(idle, team)
 
   usual = weave.member(team, x % weave.team_size)
   if not idle.has(usual) { return usual }
@@ -156,12 +168,12 @@ proof fn resting_leaves_a_worker(
   idle: NozzleSet,
   row: Size,
 ) {
-  require row < roll.length, has_working_nozzle(dead, weave.team_for_row(row))
+  require row < roll.length, has_member_outside(dead, weave.team_for_row(row))
   require every nozzle: Nozzle {
     idle.has(nozzle) == (dead.has(nozzle) or is_to_rest(roll, dead, weak, nozzle))
   }
 
-  claim has_working_nozzle(idle, weave.team_for_row(row))
+  claim has_member_outside(idle, weave.team_for_row(row))
 
   team = weave.team_for_row(row)
   prove weave.first_row_of(team) < roll.length
@@ -179,7 +191,7 @@ proof fn same_idlers_give_same_owner(idle: NozzleSet, other: NozzleSet, team: Te
 proof fn Plan.early_row_is_printable(self, row: Size) {
   require row < min(@roll.length, weave.advance)
 
-  claim has_working_nozzle(@idle, weave.team_for_row(row))
+  claim has_member_outside(@idle, weave.team_for_row(row))
 }
 
 proof fn Plan.turn_is_owners(self, nozzle: Nozzle, x: Size) {

@@ -16,12 +16,12 @@ import ./paper as papers { Paper }
 pub data Mishaps {
   doubled: Tally = 0,   // They landed on ink that was already there.
   spilled: Tally = 0,   // They missed the paper.
-  misfired: Tally = 0,  // They were asked of a dead nozzle, so they never left it.
+  misfired: Tally = 0,  // They were asked of a blocked nozzle, so they never left it.
 }
 
 pub type Simulator {
   roll: Roll,
-  dead: List<Nozzle>,
+  blocked: List<Nozzle>,  // These give no ink. The printer can't tell dead from clogged.
   design: Frozen<Design>,
   carriage_heading: Direction = :rightward,
   pub readonly fed: Size = 0,  // This is also the row that the last nozzle is over.
@@ -32,30 +32,30 @@ pub type Simulator {
   claim @paper.roll == @roll and @paper.design == @design
   claim @played.size == dots.padded_size(@roll.width)
 
-pub fn Simulator.new(roll: Roll, dead: NozzleSet, design: Frozen<Design>) -> Simulator {
+pub fn Simulator.new(roll: Roll, blocked: NozzleSet, design: Frozen<Design>) -> Simulator {
   claim result.paper == Paper(roll, design) and result.fed == 0 and result.mishaps == Mishaps {}
-  claim every nozzle: Nozzle { result.dead.count_of(nozzle) == Int(dead.has(nozzle)) }
+  claim every nozzle: Nozzle { result.blocked.count_of(nozzle) == Int(blocked.has(nozzle)) }
 
   played = dots.blank_row(roll.width)
-  Simulator { roll, dead: dead.list(), design, paper: Paper(roll, design), played }
+  Simulator { roll, blocked: blocked.list(), design, paper: Paper(roll, design), played }
 }
 
 pub Simulator is Printer {
   fn sweep(edit self, orders: Sweep) {
     // Whatever the orders, each drop lands where its nozzle is, or is counted as a mishap.
     claim @has_swept(old self, orders, head.nozzle_count)
-    claim @mishaps.misfired == old @mishaps.misfired + (old self).drops(orders, @dead)
+    claim @mishaps.misfired == old @mishaps.misfired + (old self).drops(orders, @blocked)
 
     if orders.direction != @carriage_heading { panic("the carriage is already on that side") }
     if @has_finished_band() { panic("the finished rows haven't been unloaded") }
-    if @dead.all(nozzle => orders.turns[nozzle] == 0) {
-      proof @idle_nozzles_drop_nothing(orders, @dead)
+    if @blocked.all(nozzle => orders.turns[nozzle] == 0) {
+      proof @no_turns_give_no_drops(orders, @blocked)
       @fire_all(orders)
     } else {
       var obeyed = orders
-      for done, nozzle in copy @dead {
+      for done, nozzle in copy @blocked {
         invariant @mishaps.misfired
-          == old @mishaps.misfired + (old self).drops(orders, @dead[..done])
+          == old @mishaps.misfired + (old self).drops(orders, @blocked[..done])
 
         @mishaps.misfired += @count_drops(orders, nozzle)
         obeyed.turns[nozzle] = 0
@@ -102,7 +102,7 @@ fn Simulator.is_in_register(self, orders: Sweep, column: Column) -> Bool {
 }
 
 fn Simulator.fire_all(edit self, orders: Sweep) {
-  proved require every nozzle in @dead { orders.turns[nozzle] == 0 }
+  proved require every nozzle in @blocked { orders.turns[nozzle] == 0 }
 
   claim @has_swept(old self, orders, head.nozzle_count)
   claim @mishaps.misfired == old @mishaps.misfired
@@ -185,17 +185,17 @@ spec fn Simulator.jet(self, orders: Sweep, nozzle: Nozzle) -> Jet {
   jets.jet_of(@roll, @design, @fed, orders, nozzle)
 }
 
-// The same, but a dead nozzle gives no ink.
+// The same, but a blocked nozzle gives no ink.
 spec fn Simulator.live_jet(self, orders: Sweep, nozzle: Int) -> Jet {
   named = Nozzle.of(nozzle) else 0
-  Jet { ..@jet(orders, named), turns: if @dead.has(named) { 0 } else { orders.turns[named] } }
+  Jet { ..@jet(orders, named), turns: if @blocked.has(named) { 0 } else { orders.turns[named] } }
 }
 
 // Whether nothing has changed but the ink and the mishaps.
 spec fn Simulator.is_same_pass(self, before: Simulator) -> Bool {
   @roll == before.roll
     and @design == before.design
-    and @dead == before.dead
+    and @blocked == before.blocked
     and @fed == before.fed
     and @paper.is_same_stretch(before.paper)
 }

@@ -28,10 +28,10 @@ fn careless_orders(direction: Direction, fed: Size, edit rng: random.Rng) -> Swe
   orders
 }
 
-fn expected_outcome(plain: PlainPrinter, roll: Roll, dead: NozzleSet) -> Outcome {
+fn expected_outcome(plain: PlainPrinter, roll: Roll, blocked: NozzleSet) -> Outcome {
   var inked = Set<(Int, Int)>(), mishaps = Mishaps {}
   for drop in plain.drops {
-    if dead.has(drop.nozzle) {
+    if blocked.has(drop.nozzle) {
       mishaps.misfired += 1
     } else if not (0 <= drop.x < roll.width and 0 <= drop.row < roll.length) {
       mishaps.spilled += 1
@@ -46,10 +46,10 @@ fn expected_outcome(plain: PlainPrinter, roll: Roll, dead: NozzleSet) -> Outcome
 }
 
 // Sends both printers the same sweeps, each followed by its feed, and then feeds the roll out.
-fn compare(roll: Roll, dead: NozzleSet, feeds: [Feed], seed: u8) -> Outcome {
+fn compare(roll: Roll, blocked: NozzleSet, feeds: [Feed], seed: u8) -> Outcome {
   noise = Noise { width: 1 + Int(seed) * 7 % 300, height: 11, seed }
   design = noise.design()
-  var simulator = Simulator(roll, dead, design)
+  var simulator = Simulator(roll, blocked, design)
   var plain = PlainPrinter { width: roll.width, design: :noise(noise) }
   var rng = random.new(seed), picture = List<u8>()
   for pass in 0..=feeds.size {
@@ -70,18 +70,23 @@ fn compare(roll: Roll, dead: NozzleSet, feeds: [Feed], seed: u8) -> Outcome {
   }
 
   outcome = Outcome { inked: model.dots_in(picture, roll), mishaps: simulator.mishaps }
-  expect outcome == expected_outcome(plain, roll, dead)
+  expect outcome == expected_outcome(plain, roll, blocked)
   outcome
 }
 
 test "a careless driver gets what the plain printer gives" (
   width: TestWidth,
   length: TestLength,
-  dead: List<Nozzle>,
+  blocked: List<Nozzle>,
   feeds: [Feed; 3],
   seed: u8,
 ) {
-  _ = compare(Roll { width, length }, NozzleSet.where_true(nozzle => dead.has(nozzle)), feeds, seed)
+  _ = compare(
+    Roll { width, length },
+    NozzleSet.where_true(nozzle => blocked.has(nozzle)),
+    feeds,
+    seed,
+  )
 }
 
 test "every kind of mishap is counted, at the edges of a word and from band to band" {

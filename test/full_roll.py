@@ -99,7 +99,7 @@ mural = [f"{rng.getrandbits(7001):07001b}" for _ in range(3001)]
 Path("mural.pbm").write_bytes(b"P4 7001 3001\n" + b"".join(map(packed, mural)))
 check("mural.pbm", mural, 6260, 50_000, ",".join(str(n) for n in range(252) if n % 4 != 1))
 
-# A design that's just as wide as the roll, so that its rows are saved as they are, in each of the
+# A pattern that's just as wide as the roll, so that its rows are saved as they are, in each of the
 # usual layouts of a P1 file.
 panel = [row[:6260] for row in mural[:1001]]
 for text in (

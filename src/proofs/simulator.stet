@@ -104,7 +104,7 @@ proof fn Simulator.same_jets_sweep_alike(
   if end > 0 { @same_jets_sweep_alike(orders, other, others, end - 1) }
 }
 
-proof fn Simulator.idle_nozzles_drop_nothing(self, orders: Sweep, nozzles: [Nozzle]) {
+proof fn Simulator.no_turns_give_no_drops(self, orders: Sweep, nozzles: [Nozzle]) {
   require every nozzle in nozzles { orders.turns[nozzle] == 0 }
 
   claim @drops(orders, nozzles) == 0

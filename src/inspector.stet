@@ -8,10 +8,10 @@ import ./paper { Paper }
 
 pub data Position { row: Size, x: Size }
 
+// What's wrong with the rows that have been inspected so far.
 pub data Findings {
   rows: Size = 0,
-  wanted: Tally = 0,   // The dots that the design has on the whole roll.
-  missing: Tally = 0,  // Those of them that have no ink.
+  missing: Tally = 0,  // The design's dots that have no ink.
   stray: Tally = 0,    // The other positions that have ink.
   first_flaw: Position? = none,
 }
@@ -19,7 +19,7 @@ pub data Findings {
 pub type Inspector {
   pub readonly roll: Roll,
   pub readonly design: read Design,
-  pub readonly flaws: Findings = Findings {},
+  pub readonly findings: Findings = Findings {},
 
   // These two are only kept so that each row can reuse their memory.
   inked: List<u8>,
@@ -28,7 +28,7 @@ pub type Inspector {
   claim @inked.size == @expected.size == dots.padded_size(@roll.width)
 
 pub fn Inspector.new(roll: Roll, design: read Design) -> Inspector {
-  claim result.roll == roll and result.design == design and result.flaws == Findings {}
+  claim result.roll == roll and result.design == design and result.findings == Findings {}
 
   blank = dots.blank_row(roll.width)
   Inspector { roll, design, inked: blank, expected: blank }
@@ -39,13 +39,13 @@ pub fn Inspector.check_next_band(edit self, paper: Paper) {
   proved require paper.roll == @roll and paper.design == @design
 
   claim @roll == old @roll and @design == old @design
-  claim old @flaws.rows == paper.first_row and @flaws.rows == paper.band_end()
-  claim has_flaws_of(@flaws, old @flaws, paper, paper.band_end())
+  claim old @findings.rows == paper.first_row and @findings.rows == paper.band_end()
+  claim has_flaws_of(@findings, old @findings, paper, paper.band_end())
 
-  if paper.first_row != @flaws.rows { panic("a band was skipped") }
+  if paper.first_row != @findings.rows { panic("a band was skipped") }
   if not paper.is_band_whole() {
     for row in paper.first_row..paper.band_end() {
-      invariant has_flaws_of(@flaws, old @flaws, paper, row)
+      invariant has_flaws_of(@findings, old @findings, paper, row)
 
       if paper.is_row_whole(row) {
         proof right_row_has_no_flaws(paper, row)
@@ -55,7 +55,7 @@ pub fn Inspector.check_next_band(edit self, paper: Paper) {
       paper.draw_row(row, edit @inked)
       @design.tile(row, @roll.width, edit @expected)
       proof drawn_row_has_same_flaws(paper, row, @inked, @expected)
-      @flaws.note_flaws(row, @inked, @expected)
+      @findings.note_flaws(row, @inked, @expected)
     }
   } else {
     prove every row in paper.first_row..paper.band_end() {
@@ -63,18 +63,14 @@ pub fn Inspector.check_next_band(edit self, paper: Paper) {
     }
   }
 
-  @flaws.rows = paper.band_end()
+  @findings.rows = paper.band_end()
 }
 
-// Whether `flaws` is `before`, with just those of the band's rows up to `end` added.
-pub spec fn has_flaws_of(flaws: Findings, before: Findings, paper: Paper, end: Size) -> Bool {
+// Whether `found` is `before`, with just the flaws of the band's rows up to `end` added.
+pub spec fn has_flaws_of(found: Findings, before: Findings, paper: Paper, end: Size) -> Bool {
   rows = range_list(paper.first_row, end)
-  flaws.missing == before.missing + rows.sum(row => paper.missing_in(row))
-    and flaws.stray == before.stray + rows.sum(row => paper.stray_in(row))
-}
-
-pub fn Inspector.findings(self) -> Findings {
-  Findings { ..@flaws, wanted: @design.count_on(@roll) }
+  found.missing == before.missing + rows.sum(row => paper.missing_in(row))
+    and found.stray == before.stray + rows.sum(row => paper.stray_in(row))
 }
 
 simd fn Findings.note_flaws(edit self, row: Size, inked: [u8], expected: [u8]) {

@@ -6,13 +6,13 @@ type TestWidth = Int where 1 <= it <= 700
 fn matches_plain_count(noise: Noise, width: TestWidth, flips: [(Int, Int)]) -> Bool {
   design = noise.design()
   roll = Roll { width, length: 3 }
-  var paper = Paper(roll, design), plain = Findings { rows: 3 }
+  var paper = Paper(roll, design), plain = Findings { rows: 3 }, wanted = 0
   for row in 0..3 {
     is_whole = flips.all(flip => flip.0 != row) and paper.try_print(row, head.every_turn)
     for x in 0..width {
       is_wanted = noise.has_dot(x, row)
       is_flipped = flips.has((row, x))
-      if is_wanted { plain.wanted += 1 }
+      if is_wanted { wanted += 1 }
       if is_wanted != is_flipped and not is_whole { _ = paper.add_drop(row, x) }
       if is_flipped {
         if is_wanted { plain.missing += 1 } else { plain.stray += 1 }
@@ -23,7 +23,7 @@ fn matches_plain_count(noise: Noise, width: TestWidth, flips: [(Int, Int)]) -> B
 
   var inspector = Inspector(roll, design)
   inspector.check_next_band(paper)
-  inspector.findings() == plain
+  inspector.findings == plain and design.count_on(roll) == wanted
 }
 
 test "a good roll has no flaws, whatever the pattern's width" {
@@ -57,29 +57,17 @@ test "one flaw is found in a band that's otherwise whole" {
   if is_stray { _ = paper.add_drop(flawed_row, x) }
   var inspector = Inspector(roll, design)
   inspector.check_next_band(paper)
-  expect inspector.findings() == Findings {
+  expect design.count_on(roll) == noise.dots(roll).size
+  expect inspector.findings == Findings {
     rows: 1260,
-    wanted: noise.dots(roll).size,
     missing: Int(not is_stray),
     stray: Int(is_stray),
     first_flaw: Position { row: flawed_row, x },
   }
 }
 
-test "the largest roll's dots are counted" {
-  solid = model.solid_design()
-  findings = Inspector(Roll { width: 65_536, length: 1 << 56 }, solid).findings()
-  expect "{findings.wanted}" == "4722366482869645213696"
-}
-
-test "any roll's dots are counted, whatever its size" (roll: Roll) {
-  corner = Design(model.draw(2, 3, (x, row) => x > 0 or row > 0))
-  gaps = i128(roll.width.ceil_div(2)) * roll.length.ceil_div(3)
-  expect Inspector(roll, corner).findings().wanted == i128(roll.width) * roll.length - gaps
-}
-
 test "flaws are counted past the largest Int" {
-  var flaws = Findings { missing: Int.max_value(), stray: Int.max_value() }
-  flaws.note_flaws(0, [0x0f; 8], [0xf0; 8])
-  expect flaws.missing - 32 == Int.max_value() and flaws.stray - 32 == Int.max_value()
+  var findings = Findings { missing: Int.max_value(), stray: Int.max_value() }
+  findings.note_flaws(0, [0x0f; 8], [0xf0; 8])
+  expect findings.missing - 32 == Int.max_value() and findings.stray - 32 == Int.max_value()
 }

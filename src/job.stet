@@ -2,7 +2,7 @@
 import ./design { Design }
 import ./device { Printer }
 import ./driver { Driver }
-import ./head { Nozzle, NozzleSet, Roll }
+import ./head { Nozzle, NozzleSet, Roll, Tally }
 import ./inspector { Findings, Inspector }
 import ./paper { Paper }
 import ./plan { Plan }
@@ -16,6 +16,7 @@ pub data Report {
   strips: Strips? = none,
   passes: Int,
   rested: NozzleSet = NozzleSet {},
+  wanted: Tally,  // The dots that the design has on the whole roll.
   findings: Findings,
   mishaps: Mishaps,
 }
@@ -105,7 +106,7 @@ spec fn is_true_of(report: Report, printer: Simulator) -> Bool {
   paper = printer.paper
   report.roll == paper.roll
     and report.strips == paper.design.strips
-    and report.findings.wanted == paper.design.dots_down_to(paper.roll.width, paper.roll.length)
+    and report.wanted == paper.design.dots_down_to(paper.roll.width, paper.roll.length)
     and paper.first_row == paper.roll.length
     and report.findings.missing == paper.gone.missing
     and report.findings.stray == paper.gone.stray
@@ -116,9 +117,9 @@ spec fn is_true_of(report: Report, printer: Simulator) -> Bool {
 spec fn has_kept_up(inspection: Inspector, paper: Paper) -> Bool {
   inspection.roll == paper.roll
     and inspection.design == paper.design
-    and inspection.flaws.rows == paper.first_row
-    and inspection.flaws.missing == paper.gone.missing
-    and inspection.flaws.stray == paper.gone.stray
+    and inspection.findings.rows == paper.first_row
+    and inspection.findings.missing == paper.gone.missing
+    and inspection.findings.stray == paper.gone.stray
 }
 
 fn final_report(
@@ -135,10 +136,11 @@ fn final_report(
   }
 
   roll = printer.paper.roll
-  findings = inspection.findings()
+  findings = inspection.findings
   if findings.rows != roll.length { panic("the driver left paper under the head") }
   strips = printer.paper.design.strips
-  Report { roll, strips, passes, rested, findings, mishaps: printer.mishaps }
+  wanted = printer.paper.design.count_on(roll)
+  Report { roll, strips, passes, rested, wanted, findings, mishaps: printer.mishaps }
 }
 
 pub fn Report.is_perfect(self) -> Bool {
@@ -151,8 +153,8 @@ pub fn Report.is_perfect(self) -> Bool {
 
   // This names only what isn't a count of faults, so a count that's added later has to be 0 too.
   claim if result {
-    (rows, wanted, first_flaw) = (@findings.rows, @findings.wanted, @findings.first_flaw)
-    @findings == Findings { rows, wanted, first_flaw } and @mishaps == Mishaps {}
+    (rows, first_flaw) = (@findings.rows, @findings.first_flaw)
+    @findings == Findings { rows, first_flaw } and @mishaps == Mishaps {}
   }
 
   @findings.missing == 0 and @findings.stray == 0 and @mishaps == Mishaps {}
@@ -170,8 +172,8 @@ pub fn Report.text(self, shows_rested: Bool = false) -> Text {
   if shows_rested { text.add("weak nozzles rested: {@rested.list().size}\n") }
 
   counts = [
-    ("dots in the pattern", @findings.wanted),
-    ("dots landed in place", @findings.wanted - @findings.missing),
+    ("dots in the pattern", @wanted),
+    ("dots landed in place", @wanted - @findings.missing),
     ("dots missing", @findings.missing),
     ("stray dots", @findings.stray),
     ("drops on top of another", @mishaps.doubled),

@@ -29,14 +29,17 @@ fn plain_print(noise: Noise, plan: Plan, clogged: NozzleSet) -> (Report, List<(I
 
   first_flaw = lost.min().map(((row, x)) => inspector.Position { row, x })
   wanted = noise.dots(roll).size
-  findings = Findings { rows: roll.length, wanted, missing: lost.size, first_flaw }
+  findings = Findings { rows: roll.length, missing: lost.size, first_flaw }
   passes = weave.pass_count(roll.length)
-  (Report { roll, passes, findings, mishaps: Mishaps { misfired: lost.size } }, inked.sorted())
+  (
+    Report { roll, passes, wanted, findings, mishaps: Mishaps { misfired: lost.size } },
+    inked.sorted(),
+  )
 }
 
 fn is_printed_perfectly(noise: Noise, roll: Roll, dead: NozzleSet, drop: Size = 0) -> Bool {
   (report, inked) = print(noise.design(drop), Plan(roll, dead), NozzleSet {})
-  inked == noise.dots(roll, drop) and report.findings.wanted == inked.size and report.is_perfect()
+  inked == noise.dots(roll, drop) and report.wanted == inked.size and report.is_perfect()
 }
 
 test "the paper has the design on it" (noise: Noise, width: TestWidth, length: TestLength) {
@@ -106,7 +109,7 @@ fn hangs_as_the_design(noise: Noise, drop: Size, strips: Strips, inked: [(Int, I
 fn is_wall_printed_perfectly(noise: Noise, drop: Size, strips: Strips, dead: NozzleSet) -> Bool {
   (report, inked) = print(noise.design(drop, strips), Plan(strips.roll, dead), NozzleSet {})
   hangs_as_the_design(noise, drop, strips, inked)
-    and report.findings.wanted == inked.size
+    and report.wanted == inked.size
     and report.is_perfect()
 }
 
@@ -147,8 +150,8 @@ test "clogs take just their own dots from a wall" (noise: Noise, drop: Size, clo
   (report, inked) = print(design, plan, model.set_of(clogs))
   first_flaw = lost.first().map(((row, x)) => inspector.Position { row, x })
   expect inked == wanted.filter(dot => is_reached.has(dot))
-  expect report.findings
-    == Findings { rows: 67, wanted: wanted.size, missing: lost.size, first_flaw }
+  expect report.wanted == wanted.size
+  expect report.findings == Findings { rows: 67, missing: lost.size, first_flaw }
   expect report.mishaps == Mishaps { misfired: lost.size }
 }
 
@@ -175,10 +178,10 @@ test "a clog that the driver doesn't know of leaves stripes, and the report says
 
 test "any one kind of mistake spoils a roll, and has its own line" {
   roll = Roll { width: 1, length: 1 }
-  good = Report { roll, passes: 20, findings: Findings { wanted: 9 }, mishaps: Mishaps {} }
+  good = Report { roll, passes: 20, wanted: 9, findings: Findings {}, mishaps: Mishaps {} }
   (bad, line) = each(
-    (Report { ..good, findings: Findings { wanted: 9, missing: 1 } }, "dots missing"),
-    (Report { ..good, findings: Findings { wanted: 9, stray: 1 } }, "stray dots"),
+    (Report { ..good, findings: Findings { missing: 1 } }, "dots missing"),
+    (Report { ..good, findings: Findings { stray: 1 } }, "stray dots"),
     (Report { ..good, mishaps: Mishaps { doubled: 1 } }, "drops on top of another"),
     (Report { ..good, mishaps: Mishaps { spilled: 1 } }, "drops off the paper"),
     (Report { ..good, mishaps: Mishaps { misfired: 1 } }, "dead nozzle firings"),

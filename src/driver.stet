@@ -13,7 +13,7 @@ pub type Driver {
   // These are kept from pass to pass, since the turns only change at the roll's ends.
   orders: Sweep,
 }
-  claim spares(@orders, @plan.dead) and spares(@orders, @plan.idle)
+  claim spares(@orders, @plan.idle)
   claim if @pass > 0 { has_turns_for(@orders.turns, @plan, @pass - 1) }
 
 pub fn Driver.new(plan: Plan) -> Driver {
@@ -34,8 +34,7 @@ pub fn Driver.is_done(self) -> Bool { @pass >= weave.pass_count(@plan.roll.lengt
 pub fn Driver.print_pass(edit self) {
   require not @is_done()
 
-  // A dead nozzle is never fired, and nor is a rested one.
-  claim before Printer.sweep(orders) { spares(orders, (old self).plan.dead) }
+  // An idle nozzle is never fired, whether it's dead or rested.
   claim before Printer.sweep(orders) { spares(orders, (old self).plan.idle) }
 
   // It sends this pass's sweep, and then advances the paper, once each.
@@ -88,7 +87,7 @@ fn Driver.is_near_an_end(self) -> Bool {
 fn turns_on_paper(plan: Plan, pass: Size) -> [Turns; head.nozzle_count] {
   claim has_turns_for(result, plan, pass)
   claim every nozzle: Nozzle {
-    if plan.dead.has(nozzle) or plan.idle.has(nozzle) { result[nozzle] == 0 }
+    if plan.idle.has(nozzle) { result[nozzle] == 0 }
   }
 
   var turns = plan.turns

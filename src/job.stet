@@ -135,12 +135,16 @@ fn final_report(
     is_true_of(result, printer) and result.passes == passes and result.rested == rested
   }
 
-  roll = printer.paper.roll
-  findings = inspection.findings
-  if findings.rows != roll.length { panic("the driver left paper under the head") }
-  strips = printer.paper.design.strips
-  wanted = printer.paper.design.count_on(roll)
-  Report { roll, strips, passes, rested, wanted, findings, mishaps: printer.mishaps }
+  (roll, design) = (printer.paper.roll, printer.paper.design)
+  Report {
+    roll,
+    strips: design.strips,
+    passes,
+    rested,
+    wanted: design.count_on(roll),
+    findings: inspection.findings,
+    mishaps: printer.mishaps,
+  }
 }
 
 pub fn Report.is_perfect(self) -> Bool {

@@ -35,7 +35,7 @@ pub type Plan {
   }
   claim every nozzle in 0..head.nozzle_count { are_turns_of(@turns[nozzle], @idle, nozzle) }
   claim every nozzle: Nozzle {
-    if @dead.has(nozzle) or @idle.has(nozzle) { @turns[nozzle] == 0 }
+    if @idle.has(nozzle) { @turns[nozzle] == 0 }
   }
   claim every nozzle: Nozzle {
     @idle.has(nozzle) == (@dead.has(nozzle) or is_to_rest(@roll, @dead, @weak, nozzle))

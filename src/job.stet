@@ -15,8 +15,8 @@ pub data Report {
   roll: Roll,
   strips: Strips? = none,
   passes: Int,
-  rested: NozzleSet = NozzleSet {},
-  wanted: Tally,  // The dots that the design has on the whole roll.
+  rested: NozzleSet? = none,  // This is none if the job had no list of weak nozzles.
+  wanted: Tally,              // The dots that the design has on the whole roll.
   findings: Findings,
   mishaps: Mishaps,
 }
@@ -34,7 +34,9 @@ pub fn print_roll<E>(
 
   // Nor is one that the report counts as rested.
   claim before Printer.sweep(orders) { driver.spares(orders, plan.rested()) }
-  claim if succeeds { result.rested == plan.rested() }
+  claim if succeeds {
+    result.rested == if plan.weak is none { none } else { some(plan.rested()) }
+  }
 
   // The printer gets each of the job's passes, in order, with the paper in place for it.
   claim before Simulator.sweep(printer, orders) {
@@ -79,7 +81,7 @@ pub fn print_roll<E>(
     unload(edit printer, edit inspection, take_band)
   }
 
-  final_report(printer, inspection, passes, plan.rested())
+  final_report(printer, inspection, passes, plan.weak.map(_ => plan.rested()))
 }
 
 fn unload<E>(edit printer: Simulator, edit inspection: Inspector, take_band: fn(Paper) fails E)
@@ -126,7 +128,7 @@ fn final_report(
   printer: Simulator,
   inspection: Inspector,
   passes: Int,
-  rested: NozzleSet,
+  rested: NozzleSet?,
 ) -> Report {
   proved require has_kept_up(inspection, printer.paper),
     printer.paper.first_row == printer.paper.roll.length
@@ -164,7 +166,7 @@ pub fn Report.is_perfect(self) -> Bool {
   @findings.missing == 0 and @findings.stray == 0 and @mishaps == Mishaps {}
 }
 
-pub fn Report.text(self, shows_rested: Bool = false) -> Text {
+pub fn Report.text(self) -> Text {
   var text = "roll: {@roll.width.with_commas()} dots wide, {@roll.length.with_commas()} long\n"
   if @strips is some(strips) {
     (width, height) = (strips.wall.width, strips.wall.height)
@@ -173,7 +175,7 @@ pub fn Report.text(self, shows_rested: Bool = false) -> Text {
   }
 
   text.add("passes: {@passes.with_commas()}\n")
-  if shows_rested { text.add("weak nozzles rested: {@rested.list().size}\n") }
+  if @rested is some(rested) { text.add("weak nozzles rested: {rested.list().size}\n") }
 
   counts = [
     ("dots in the pattern", @wanted),

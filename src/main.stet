@@ -86,7 +86,7 @@ fn run(options: Options) -> job.Report fails Failure | Stopped {
   strips = options.strips()
   design = Frozen.of(Design(read_pattern(options.pattern), options.drop, strips))
   roll = strips?.roll else options.plain_roll()
-  plan = Plan(roll, nozzle_list.union(options.dead), nozzle_list.union(options.weak)) catch e {
+  plan = Plan(roll, nozzle_list.union(options.dead), options.weak_nozzles()) catch e {
     fail Failure { problem: :refused, message: "the job is refused: {e}" }
   }
 
@@ -139,7 +139,7 @@ fn run_until_signal(options: Options) -> job.Report fails Failure {
 
 fn run_and_report(options: Options) -> job.Report fails Failure {
   report = run_until_signal(options)
-  io.with_stdout(add => add(report.text(shows_rested: not options.weak.is_empty()))) catch e {
+  io.with_stdout(add => add(report.text())) catch e {
     fail Failure { problem: :lost_output, message: "the report is incomplete: {e}" }
   }
 

@@ -3,6 +3,7 @@ import cli
 import ./failure { Failure }
 import ./head { Length, Nozzle, NozzleSet, Roll, Width }
 import ./nozzle_list { NozzleList }
+import ./plan
 import ./wall as walls { Strips, Wall }
 
 const default_length = 118_700
@@ -59,6 +60,11 @@ pub fn Options.plain_roll(self) -> Roll {
   Roll { width: @width, length: @length else default_length }
 }
 
+// An empty --weak isn't the same as none, since it gives the report a line.
+pub fn Options.weak_nozzles(self) -> NozzleSet? {
+  if @weak.is_empty() { none } else { nozzle_list.union(@weak) }
+}
+
 pub spec fn Options.asks_for_strips(self, chosen: Strips?) -> Bool {
   strips = chosen else return @wall is none
   @wall == strips.wall
@@ -67,11 +73,14 @@ pub spec fn Options.asks_for_strips(self, chosen: Strips?) -> Bool {
     and strips.gap == (@gap else 150)
 }
 
-pub spec fn Options.asks_for_plan(self, roll: Roll, dead: NozzleSet, weak: NozzleSet) -> Bool {
-  roll.width == @width and @asks_for_length(roll.length) and every nozzle: Nozzle {
-    dead.has(nozzle) == nozzle_list.is_listed_in(@dead, nozzle)
-      and weak.has(nozzle) == nozzle_list.is_listed_in(@weak, nozzle)
-  }
+pub spec fn Options.asks_for_plan(self, roll: Roll, dead: NozzleSet, weak: NozzleSet?) -> Bool {
+  roll.width == @width
+    and @asks_for_length(roll.length)
+    and (weak is none) == @weak.is_empty()
+    and every nozzle: Nozzle {
+      dead.has(nozzle) == nozzle_list.is_listed_in(@dead, nozzle)
+        and plan.is_weak(weak, nozzle) == nozzle_list.is_listed_in(@weak, nozzle)
+    }
 }
 
 spec fn Options.asks_for_length(self, length: Int) -> Bool {

@@ -26,7 +26,7 @@ pub const period = 64
 pub type Plan {
   pub readonly roll: Roll,
   pub readonly dead: NozzleSet,
-  pub readonly weak: NozzleSet,
+  pub readonly weak: NozzleSet?,  // This is none if no list was given, not even an empty one.
   pub readonly idle: NozzleSet,
   pub readonly turns: [Turns; head.nozzle_count],
 }
@@ -41,13 +41,17 @@ pub type Plan {
     @idle.has(nozzle) == (@dead.has(nozzle) or is_to_rest(@roll, @dead, @weak, nozzle))
   }
 
-spec fn is_to_rest(roll: Roll, dead: NozzleSet, weak: NozzleSet, nozzle: Nozzle) -> Bool {
+pub spec fn is_weak(weak: NozzleSet?, nozzle: Nozzle) -> Bool {
+  weak is some(listed) and listed.has(nozzle)
+}
+
+spec fn is_to_rest(roll: Roll, dead: NozzleSet, weak: NozzleSet?, nozzle: Nozzle) -> Bool {
   team = weave.team_of(nozzle)
   has_cover = any seat in 0..weave.team_size {
-    not dead.has(weave.member(team, seat)) and not weak.has(weave.member(team, seat))
+    not dead.has(weave.member(team, seat)) and not is_weak(weak, weave.member(team, seat))
   }
 
-  weak.has(nozzle) and (has_cover or weave.first_row_of(team) >= roll.length)
+  is_weak(weak, nozzle) and (has_cover or weave.first_row_of(team) >= roll.length)
 }
 
 spec fn are_turns_of(turns: Turns, idle: NozzleSet, nozzle: Nozzle) -> Bool {
@@ -67,8 +71,7 @@ UnprintableRow is Shown {
   }
 }
 
-pub fn Plan.new(roll: Roll, dead: NozzleSet, weak: NozzleSet = NozzleSet {}) -> Plan
-    fails UnprintableRow {
+pub fn Plan.new(roll: Roll, dead: NozzleSet, weak: NozzleSet? = none) -> Plan fails UnprintableRow {
   claim if succeeds {
     result.roll == roll and result.dead == dead and result.weak == weak
   }
@@ -100,17 +103,18 @@ pub fn Plan.new(roll: Roll, dead: NozzleSet, weak: NozzleSet = NozzleSet {}) -> 
 
 // Every dot has to land, so a team with only weak and dead nozzles keeps its weak ones at work,
 // unless the roll ends before that team's first row.
-fn idle_nozzles(roll: Roll, dead: NozzleSet, weak: NozzleSet) -> NozzleSet {
+fn idle_nozzles(roll: Roll, dead: NozzleSet, weak: NozzleSet?) -> NozzleSet {
   claim every nozzle: Nozzle {
     result.has(nozzle) == (dead.has(nozzle) or is_to_rest(roll, dead, weak, nozzle))
   }
 
-  dead_or_weak = NozzleSet.where_true(nozzle => dead.has(nozzle) or weak.has(nozzle))
+  listed = weak else return dead
+  dead_or_weak = NozzleSet.where_true(nozzle => dead.has(nozzle) or listed.has(nozzle))
   NozzleSet.where_true(nozzle => {
     team = weave.team_of(nozzle)
     has_sound_member = has_member_outside(dead_or_weak, team)
     can_rest = has_sound_member or weave.first_row_of(team) >= roll.length
-    dead.has(nozzle) or (weak.has(nozzle) and can_rest)
+    dead.has(nozzle) or (listed.has(nozzle) and can_rest)
   })
 }
 

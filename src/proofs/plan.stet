@@ -9,7 +9,7 @@ pub spec fn Plan.assigns(self, pass: Size, nozzle: Nozzle, x: Size, row: Size) -
 proof fn resting_leaves_a_worker(
   roll: Roll,
   dead: NozzleSet,
-  weak: NozzleSet,
+  weak: NozzleSet?,
   idle: NozzleSet,
   row: Size,
 ) {
@@ -98,10 +98,10 @@ pub proof fn weak_nozzle_is_a_last_resort(
   other_pass: Size,
   other_nozzle: Nozzle,
 ) {
-  require plan.weak.has(nozzle), plan.assigns(pass, nozzle, x, row)
+  require is_weak(plan.weak, nozzle), plan.assigns(pass, nozzle, x, row)
   require weave.row_under(other_pass, other_nozzle) == row
 
-  claim plan.weak.has(other_nozzle) or plan.dead.has(other_nozzle)
+  claim is_weak(plan.weak, other_nozzle) or plan.dead.has(other_nozzle)
 
   // The two are teammates, so the weak one would be resting if the other were sound.
   weave.only_its_team_crosses_a_row(row, pass, nozzle)
@@ -111,7 +111,8 @@ pub proof fn weak_nozzle_is_a_last_resort(
 // Every nozzle has just the turns that it would have if the rested ones were dead.
 pub proof fn rested_are_covered_like_dead(plan: Plan, other: Plan, nozzle: Nozzle, x: Size) {
   require every mate: Nozzle {
-    other.dead.has(mate) == (plan.dead.has(mate) or plan.rests(mate)) and not other.weak.has(mate)
+    other.dead.has(mate) == (plan.dead.has(mate) or plan.rests(mate))
+      and not is_weak(other.weak, mate)
   }
 
   claim head.has_turn(plan.turns[nozzle], x) == head.has_turn(other.turns[nozzle], x)

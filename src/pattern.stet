@@ -5,6 +5,7 @@ part proofs/pattern
 
 import ./dots
 import ./head
+import ./row_sum { RowSum }
 import ./stopping
 
 pub type Extent = Size where it >= 1
@@ -117,12 +118,10 @@ pub fn Pattern.count_on(self, roll: head.Roll) -> head.Tally {
   claim if succeeds { result == @dots_down_to(roll.width, roll.length) }
 
   (across, dots_left) = (roll.width / @width, roll.width % @width)
-  (along, rows_left) = (roll.length / @height, roll.length % @height)
   row_size = dots.bytes_for(@width)
-  var total: head.Tally = 0
-  for row in 0..min(@height, roll.length) {
-    invariant total
-      == along * @dots_down_to(roll.width, row) + @dots_down_to(roll.width, min(row, rows_left))
+  var sum = RowSum(@height, roll.length)
+  for row in 0..sum.different_rows() {
+    invariant sum.has_added(row, y => @dots_across(roll.width, y))
 
     stopping.check_at(row)
     repeat = @rows.chunk(row, row_size)
@@ -130,11 +129,12 @@ pub fn Pattern.count_on(self, roll: head.Roll) -> head.Tally {
     var in_row = dots.count_before(repeat, dots_left)
     if across > 0 { in_row += across * dots.count_before(repeat, @width) }
     prove in_row == @dots_across(roll.width, row)
-    total += i128(in_row) * (along + Int(row < rows_left))
+    sum.add(row, in_row)
   }
 
-  proof @repeats_along(roll.width, along, rows_left)
-  total
+  proof @counts_come_round(roll.width, roll.length)
+  proof sum.has_every_row(y => @dots_across(roll.width, y))
+  sum.total
 }
 
 // Fills a padded row with copies of one of the pattern's.

@@ -4,6 +4,7 @@ part proofs/tiling
 import ./dots
 import ./head { Tally, Width }
 import ./pattern as patterns { Pattern }
+import ./row_sum { RowSum }
 import ./stopping
 
 // Whether a pattern that's repeated with this drop has a dot at (x, y).
@@ -132,19 +133,20 @@ pub spec fn Tiling.dots_down_to(self, left: Int, width: Int, end: Int) -> Int {
 pub fn Tiling.count_in(self, left: Size, width: Width, height: Size) -> Tally {
   claim if succeeds { result == @dots_down_to(left, width, height) }
 
-  (along, rows_left) = (height / @pattern.height, height % @pattern.height)
-  var total: Tally = 0, drawn = dots.blank_row(width)
-  for y in 0..min(@pattern.height, height) {
+  var sum = RowSum(@pattern.height, height), drawn = dots.blank_row(width)
+  for y in 0..sum.different_rows() {
     invariant drawn.size == dots.padded_size(width)
-    invariant total
-      == along * @dots_down_to(left, width, y) + @dots_down_to(left, width, min(y, rows_left))
+    invariant sum.has_added(y, row => @dots_across(left, width, row))
 
     stopping.check_at(y)
     @draw(left, y, width, edit drawn)
     proof @drawn_row_has_same_count(left, width, y, drawn)
-    total += i128(dots.count_before(drawn, width)) * (along + Int(y < rows_left))
+    in_row = dots.count_before(drawn, width)
+    prove in_row == @dots_across(left, width, y)
+    sum.add(y, in_row)
   }
 
-  proof @repeats_along(left, width, along, rows_left)
-  total
+  proof @counts_come_round(left, width, height)
+  proof sum.has_every_row(row => @dots_across(left, width, row))
+  sum.total
 }

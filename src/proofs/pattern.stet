@@ -23,18 +23,8 @@ proof fn Pattern.repeats_across(self, row: Int, times: Int, rest: Int) {
   }
 }
 
-proof fn Pattern.repeats_along(self, width: Int, times: Int, rest: Int) {
-  require 0 <= times, 0 <= rest <= @height
-  decreases (times, rest)
-
-  claim @dots_down_to(width, times * @height + rest)
-    == times * @dots_down_to(width, @height) + @dots_down_to(width, rest)
-
-  if rest > 0 {
-    @repeats_along(width, times, rest - 1)
-    remainder_of(times, @height, rest - 1)
-    prove @dots_across(width, times * @height + rest - 1) == @dots_across(width, rest - 1)
-  } else if times > 0 {
-    @repeats_along(width, times - 1, @height)
+proof fn Pattern.counts_come_round(self, width: Int, end: Int) {
+  claim every row in 0..end {
+    @dots_across(width, row) == @dots_across(width, row % @height)
   }
 }

@@ -51,20 +51,12 @@ proof fn Tiling.drawn_row_has_same_count(self, left: Int, width: Int, y: Int, dr
   claim dots.dots_before(drawn, width) == @dots_across(left, width, y)
 }
 
-proof fn Tiling.repeats_along(self, left: Int, width: Int, times: Int, rest: Int) {
-  require 0 <= times, 0 <= rest <= @pattern.height
-  decreases (times, rest)
-
-  claim @dots_down_to(left, width, times * @pattern.height + rest)
-    == times * @dots_down_to(left, width, @pattern.height) + @dots_down_to(left, width, rest)
-
-  if rest > 0 {
-    @repeats_along(left, width, times, rest - 1)
-    y = times * @pattern.height + rest - 1
-    prove every x in 0..width { @has_dot(left + x, y) == @has_dot(left + x, rest - 1) }
-
-    prove @dots_across(left, width, y) == @dots_across(left, width, rest - 1)
-  } else if times > 0 {
-    @repeats_along(left, width, times - 1, @pattern.height)
+proof fn Tiling.counts_come_round(self, left: Int, width: Int, end: Int) {
+  claim every y in 0..end {
+    @dots_across(left, width, y) == @dots_across(left, width, y % @pattern.height)
+  } by {
+    prove every x in 0..width {
+      @has_dot(left + x, y) == @has_dot(left + x, y % @pattern.height)
+    }
   }
 }

@@ -34,7 +34,7 @@ pub fn Design.new(take pattern: Pattern, drop: Size = 0, strips: Strips? = none)
 }
 
 // Whether each row just repeats one of the pattern's, which is quicker to draw and to count.
-pub fn Design.is_plain(self) -> Bool {
+fn Design.is_plain(self) -> Bool {
   claim if result {
     every x: Int, row: Int { @has_dot(x, row) == @tiling.pattern.has_dot(x, row) }
   }
@@ -54,6 +54,19 @@ pub fn Design.tile(self, row: Int, width: Width, edit tiled: [u8]) {
   left = strips.left_of(place.strip)
   proof index_splits(place.strip, place.y, strips.wall.height + strips.gap)
   @tiling.draw(left, place.y, min(width, strips.wall.width - left), edit tiled)
+}
+
+// Whether the rows of a roll this wide are held just as a picture has them, so they need no
+// drawing.
+pub fn Design.has_ready_rows(self, width: Width) -> Bool {
+  @is_plain() and @tiling.pattern.width == width
+}
+
+// One or more of the `count` rows from this one, as in a P4 file.
+pub fn Design.ready_rows(self, width: Width, row: Size, count: Size) -> [u8] {
+  proved require @has_ready_rows(width)
+
+  @tiling.pattern.rows_from(row, count)
 }
 
 spec fn Design.dots_across(self, width: Int, row: Int) -> Int {

@@ -231,11 +231,12 @@ pub fn Paper.draw_band<E>(self, take_rows: fn([u8]) fails E) fails E {
 
   row_size = dots.bytes_for(@roll.width)
   var row = @first_row
-  if @design.is_plain() and @design.tiling.pattern.width == @roll.width and @is_band_whole() {
+  if @design.has_ready_rows(@roll.width) and @is_band_whole() {
+    // A whole band's ink is just the design. Passing on the design's own rows saves copying each.
     while row < @band_end() {
       invariant @first_row <= row <= @band_end() and has_reached(@first_row, row)
 
-      rows = @design.tiling.pattern.rows_from(row, @band_end() - row)
+      rows = @design.ready_rows(@roll.width, row, @band_end() - row)
       row = @pass_on(row, rows.size / row_size, rows, take_rows)
     }
   } else {

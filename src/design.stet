@@ -44,7 +44,7 @@ fn Design.is_plain(self) -> Bool {
 
 // Fills a padded row with all that belongs in it.
 pub fn Design.tile(self, row: Int, width: Width, edit tiled: [u8]) {
-  require tiled.size == width.ceil_div(64) * 8
+  require tiled.size == dots.padded_bytes_for(width)
 
   claim every x: Size { dots.dot_at(tiled, x) == (x < width and @has_dot(x, row)) }
 

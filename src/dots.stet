@@ -21,10 +21,16 @@ pub fn bytes_for(dots: Size) -> Size { dots.ceil_div(8) }
 // A row of the roll is padded to whole words, so that it can be handled a word at a time.
 pub spec fn padded_size(width: Int) -> Int { (width + 63) / 64 * 8 }
 
+pub fn padded_bytes_for(width: Size) -> Size {
+  claim result == padded_size(width)
+
+  width.ceil_div(64) * 8
+}
+
 pub fn blank_row(width: Size) -> List<u8> {
   claim result.size == padded_size(width) and ends_by(result, 0)
 
-  List.filled(width.ceil_div(64) * 8, u8(0))
+  List.filled(padded_bytes_for(width), u8(0))
 }
 
 pub fn has(row: [u8], x: Size) -> Bool {
@@ -134,7 +140,7 @@ pub fn tile(repeat: [u8], period: Size, width: Size, edit row: [u8]) {
   require period > 0,
     width > 0,
     repeat.size == bytes_for(period),
-    row.size == width.ceil_div(64) * 8
+    row.size == padded_bytes_for(width)
   proved require ends_by(repeat, period)
 
   claim every x: Size { dot_at(row, x) == (x < width and dot_at(repeat, x % period)) }

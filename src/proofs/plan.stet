@@ -81,10 +81,14 @@ pub proof fn no_dot_is_assigned_twice(
 
   claim pass == other_pass and nozzle == other_nozzle
 
-  // Both nozzles are in the row's team, and the dot has only one owner there.
+  // The first nozzle is in the row's team, and owns the dot there.
   weave.only_its_team_crosses_a_row(row, pass, nozzle)
-  weave.only_its_team_crosses_a_row(row, other_pass, other_nozzle)
   plan.turn_is_owners(nozzle, x)
+
+  // The other is in that team too.
+  weave.only_its_team_crosses_a_row(row, other_pass, other_nozzle)
+
+  // It also owns the dot, and a dot has only one owner.
   plan.turn_is_owners(other_nozzle, x)
 }
 

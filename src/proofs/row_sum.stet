@@ -28,7 +28,6 @@ proof fn repeats_along(period: Int, times: Int, rest: Int, dots_in: fn(Int) -> I
   if rest > 0 {
     repeats_along(period, times, rest - 1, dots_in)
     index_splits(times, rest - 1, period)
-    prove dots_in(times * period + rest - 1) == dots_in(rest - 1)
   } else if times > 0 {
     repeats_along(period, times - 1, period, dots_in)
   }

@@ -56,8 +56,7 @@ pub fn Design.tile(self, row: Int, width: Width, edit tiled: [u8]) {
   @tiling.draw(left, place.y, min(width, strips.wall.width - left), edit tiled)
 }
 
-// Whether the rows of a roll this wide are held just as a picture has them, so they need no
-// drawing.
+// Whether the pattern's rows are already those of a roll this wide, so that they need no drawing.
 pub fn Design.has_ready_rows(self, width: Width) -> Bool {
   @is_plain() and @tiling.pattern.width == width
 }

@@ -80,8 +80,7 @@ fn Draft.fill_and_swap_in(
   claim before Disk.sync_yielding(_, _) { stopping.watch never returned _ }
 
   // The watch in ./main isn't enough, since a signal takes a moment to cancel the work, and the
-  // swap could come in that moment. But a watch that ends always returns a signal that has been
-  // sent.
+  // swap could come first. But when a watch ends, it returns any signal that has been sent.
   (_, received) = stopping.watch(() => {
     fill(bytes => @add(bytes) catch reason { fail io.error(path, reason) })
     @flush_and_sync() catch reason { fail io.error(path, reason) }

@@ -24,7 +24,8 @@ pub spec fn padded_size(width: Int) -> Int { (width + 63) / 64 * 8 }
 pub fn padded_bytes_for(width: Size) -> Size {
   claim result == padded_size(width)
 
-  width.ceil_div(64) * 8
+  // This runs for each row that's drawn, and `ceil_div` takes more instructions.
+  (width + 63) / 64 * 8
 }
 
 pub fn blank_row(width: Size) -> List<u8> {

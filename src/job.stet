@@ -78,7 +78,9 @@ pub fn print_roll<E>(
 
     with Printer = edit printer { head_driver.print_pass() }
     passes += 1
-    unload(edit printer, edit inspection, take_band)
+
+    // Only one pass in twenty finishes a band, and it's quicker to ask than to call.
+    if printer.has_finished_band() { unload(edit printer, edit inspection, take_band) }
   }
 
   final_report(printer, inspection, passes, plan.weak.map(_ => plan.rested()))
